@@ -9,8 +9,9 @@ pub type Coordinate = Int where 0 <= it < side
 pub data Cell { x: Coordinate, y: Coordinate }
 Cell is Json
 
-pub const all_cells: List<Cell> =
-  List.filled_by(side * side, i => Cell { x: i % side, y: i / side })
+pub const all_cells: List<Cell> = List.filled_by(side * side, cell_at)
+
+pub fn cell_at(index: Int) -> Cell { Cell { x: index % side, y: index / side } }
 
 // The cell's position in `all_cells`.
 pub fn Cell.index(self) -> Int { @y * side + @x }

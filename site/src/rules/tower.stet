@@ -1,0 +1,64 @@
+// A stack of floors, and the moves that rearrange it.
+import json { Json }
+import ./grid { Pose }
+import ./plan { Plan }
+
+// Which plan lies at one level, and which way round.
+pub data Placement { id: Size, pose: Pose = grid.upright }
+Placement is Json
+
+// The lobby has the street door, so it never moves.
+pub const lobby = Placement { id: 0 }
+
+// A floor's id is its position in `plans`, and `stack` goes from the ground up.
+pub type Tower { pub readonly plans: List<Plan>, pub readonly stack: List<Placement> }
+  claim @stack.size == @plans.size and @stack.first() == lobby
+  // No floor is ever lost or doubled.
+  claim every placed in @stack { placed.id < @plans.size }
+  // allow(slow-guard): each floor costs the player a failed inspection, so towers stay small.
+  claim every id in 0..@plans.size { @stack.count(placed => placed.id == id) == 1 }
+
+Tower is Json
+
+pub fn Tower.new(take lobby_plan: Plan) -> Tower { Tower { plans: [lobby_plan], stack: [lobby] } }
+
+pub fn Tower.height(self) -> Size { @stack.size }
+
+pub fn Tower.is_movable(self, level: Int) -> Bool { 0 < level < @stack.size }
+
+pub fn Tower.level_of(self, id: Int) -> Size? { @stack.find_where(placed => placed.id == id) }
+
+// The plans as they now lie, from the ground up.
+pub fn Tower.floors(self) -> List<Plan> {
+  @stack.map(placed => @plans[placed.id].posed(placed.pose))
+}
+
+// Puts a new floor on the top.
+pub fn Tower.add(edit self, take plan: Plan) {
+  claim @plans == old @plans + [old plan]
+  claim @stack == old @stack + [Placement { id: old @plans.size }]
+
+  @stack.push(Placement { id: @plans.size })
+  @plans.push(plan)
+}
+
+// Turns or mirrors one floor.
+pub fn Tower.twist(edit self, level: Int, change: Pose) {
+  require @is_movable(level)
+  claim @plans == old @plans
+  claim every at, was in old @stack {
+    @stack[at] == if at == level { Placement { ..was, pose: was.pose.then(change) } } else { was }
+  }
+
+  @stack[level].pose = @stack[level].pose.then(change)
+}
+
+// Takes one floor out, and slides it back in at another level.
+pub fn Tower.restack(edit self, from: Int, to: Int) {
+  require @is_movable(from) and @is_movable(to)
+  claim @plans == old @plans
+  claim @stack[to] == old @stack[from]
+  claim @stack[..to] + @stack[to + 1..] == old @stack[..from] + old @stack[from + 1..]
+
+  @stack.insert(to, @stack.remove(from))
+}
