@@ -1,0 +1,52 @@
+// Every tower has a tenant in the lobby who can only get out by going up two flights and coming
+// down on the other side. That holds if no floor, in any pose, is a way out for them by itself.
+import ./grid { Pose, all_poses }
+import ./plan { Plan }
+import ./routes { Spot, door, has_route, is_route, routes_to }
+import ./tower { Tower }
+
+pub fn has_climber(plans: [Plan]) -> Bool {
+  lobby = plans.first() else return false
+  climber = lobby.tenants.first() else return false
+  plans.size > 1 and not has_short_cut(plans, Spot { level: 0, cell: climber.home })
+}
+
+fn has_short_cut(plans: [Plan], home: Spot) -> Bool {
+  require plans.size > 0
+  claim result or every id in 1..plans.size {
+    every pose in all_poses {
+      not has_route([plans[0].posed(grid.upright), plans[id].posed(pose)], home, door)
+    }
+  }
+
+  lobby = plans[0].posed(grid.upright)
+  for id in 1..plans.size {
+    for pose in all_poses {
+      if routes_to([copy lobby, plans[id].posed(pose)], door).has(home) { return true }
+    }
+  }
+
+  false
+}
+
+// However the floors are arranged, each of that tenant's routes out comes up to the second floor.
+pub proof fn always_climbs(tower: Tower, route: List<Spot>) {
+  require has_climber(tower.plans)
+  require is_route(
+    tower.floors(),
+    route,
+    Spot { level: 0, cell: tower.plans[0].tenants[0].home },
+    door,
+  )
+  claim any spot in route { spot.level >= 2 }
+
+  spec floors = tower.floors()
+  spec first = tower.stack[1]
+  spec home = route[0]
+  prove first.id != 0
+  prove all_poses[first.pose.turns + if first.pose.is_mirrored { 4 } else { 0 }] == first.pose
+  prove not has_route([floors[0], floors[1]], home, door)
+  prove if every spot in route { spot.level < 2 } {
+    is_route([floors[0], floors[1]], route, home, door)
+  }
+}
