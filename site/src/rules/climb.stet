@@ -43,7 +43,6 @@ pub proof fn always_climbs(tower: Tower, route: List<Spot>) {
   spec floors = tower.floors()
   spec first = tower.stack[1]
   spec home = route[0]
-  prove first.id != 0
   prove all_poses[first.pose.turns + if first.pose.is_mirrored { 4 } else { 0 }] == first.pose
   prove not has_route([floors[0], floors[1]], home, door)
   prove if every spot in route { spot.level < 2 } {

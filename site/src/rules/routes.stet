@@ -76,13 +76,14 @@ pub fn routes_to(floors: [Plan], goal: Spot) -> Map<Spot, List<Spot>> {
   var frontier = Deque<Spot>()
   frontier.push_back(goal)
   while frontier.pop_front() is some(spot) {
-    invariant routes.has(goal)
+    invariant routes.has(goal) and every waiting in frontier.items() { routes.has(waiting) }
     invariant every known, _ in routes {
       frontier.items().has(known) or is_explored(floors, routes, known)
     }
 
     steps = steps_from(floors, spot)
     for i, next in steps {
+      invariant routes.has(spot) and every waiting in frontier.items() { routes.has(waiting) }
       invariant routes.has(goal) and every step in steps[..i] { routes.has(step) }
       invariant every known, _ in routes {
         known == spot or frontier.items().has(known) or is_explored(floors, routes, known)

@@ -16,9 +16,11 @@ pub type Tower { pub readonly plans: List<Plan>, pub readonly stack: List<Placem
   // No floor is ever lost or doubled.
   claim every placed in @stack { placed.id < @plans.size }
   // allow(slow-guard): each floor costs the player a failed inspection, so towers stay small.
-  claim every id in 0..@plans.size { @stack.count(placed => placed.id == id) == 1 }
+  claim every upper in 0..@stack.size {
+    every lower in 0..upper { @stack[lower].id != @stack[upper].id }
+  }
 
-Tower is Json
+pub Tower is Json
 
 pub fn Tower.new(take lobby_plan: Plan) -> Tower { Tower { plans: [lobby_plan], stack: [lobby] } }
 

@@ -1,0 +1,92 @@
+// The player's tower, together with an arrangement of the same floors that lets everyone out.
+import json { Json }
+import ./climb { has_climber }
+import ./residents { residents, stranded }
+import ./routes { door, has_route }
+import ./tower { Tower }
+
+pub fn is_solved(tower: Tower) -> Bool {
+  claim result
+    == every person in residents(tower.floors()) { has_route(tower.floors(), person.home, door) }
+
+  stranded(tower.floors()).is_empty()
+}
+
+pub type Puzzle { pub readonly tower: Tower, pub readonly solution: Tower }
+  // A complete solution always exists.
+  claim @solution.plans == @tower.plans and is_solved(@solution)
+  claim has_climber(@solution.plans)
+
+pub Puzzle is Json
+
+// The puzzle starts out solved, for its maker to shuffle.
+pub fn Puzzle.of(solution: Tower) -> Puzzle? {
+  claim (result is not none) == (is_solved(solution) and has_climber(solution.plans))
+  claim if result is some(puzzle) { puzzle.tower == solution and puzzle.solution == solution }
+
+  if not is_solved(solution) or not has_climber(solution.plans) { return none }
+  Puzzle { tower: solution, solution }
+}
+
+pub fn Puzzle.rearrange(edit self, tower: Tower) {
+  require tower.plans == @tower.plans
+  claim @tower == tower and @solution == old @solution
+
+  @tower = tower
+}
+
+// Adds the one new floor that `taller` has, but only if `taller` shows how to solve the result.
+pub fn Puzzle.grow(edit self, taller: Tower) -> Bool {
+  claim result
+    == (taller.height() == old @tower.height() + 1
+      and taller.plans.starts_with(old @tower.plans)
+      and is_solved(taller)
+      and has_climber(taller.plans))
+  claim if not result { self == old self }
+
+  // The new floor goes on the top, and the player's work stays as it was.
+  claim if result {
+    @tower.height() == old @tower.height() + 1
+      and @tower.stack.starts_with(old @tower.stack)
+      and @tower.plans.starts_with(old @tower.plans)
+  }
+
+  height = @tower.height()
+  if taller.height() != height + 1 or not taller.plans.starts_with(@tower.plans) { return false }
+  if not is_solved(taller) or not has_climber(taller.plans) { return false }
+  @tower.add(taller.plans[height])
+  @solution = taller
+  true
+}
+
+// The tower after one floor has been put right, and the level where that floor now is.
+pub data Hint { tower: Tower, level: Size }
+
+// Puts the lowest floor that differs from the solution right, so hints end in a solved tower.
+pub fn Puzzle.hint(self) -> Hint? {
+  claim (result is none) == is_solved(@tower)
+  claim if result is some(hint) {
+    hint.tower.plans == @tower.plans
+      and hint.level < @tower.height()
+      and @tower.stack[hint.level] != @solution.stack[hint.level]
+      and hint.tower.stack[..hint.level + 1] == @solution.stack[..hint.level + 1]
+  }
+
+  if is_solved(@tower) { return none }
+  var level = 1
+  while @tower.stack[level] == @solution.stack[level] {
+    invariant level <= @tower.height() and @tower.stack[..level] == @solution.stack[..level]
+
+    level += 1
+  }
+
+  wanted = @solution.stack[level]
+  var tower = copy @tower
+  from = tower.level_of(wanted.id) else panic("no floor is ever lost")
+  prove from >= level
+  tower.restack(from, level)
+  prove tower.stack[..level] == @tower.stack[..level]
+  tower.twist(level, tower.stack[level].pose.inverse().then(wanted.pose))
+  prove tower.stack[level] == wanted
+  Hint { tower, level }
+}
