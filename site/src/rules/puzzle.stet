@@ -80,13 +80,9 @@ pub fn Puzzle.hint(self) -> Hint? {
     level += 1
   }
 
-  wanted = @solution.stack[level]
   var tower = copy @tower
-  from = tower.level_of(wanted.id) else panic("no floor is ever lost")
-  prove from >= level
-  tower.restack(from, level)
+  tower.put(level, @solution.stack[level])
   prove tower.stack[..level] == @tower.stack[..level]
-  tower.twist(level, tower.stack[level].pose.inverse().then(wanted.pose))
-  prove tower.stack[level] == wanted
+  prove tower.stack[level] == @solution.stack[level]
   Hint { tower, level }
 }

@@ -64,3 +64,9 @@ pub fn Tower.restack(edit self, from: Int, to: Int) {
 
   @stack.insert(to, @stack.remove(from))
 }
+
+// Brings one floor to this level and this pose.
+pub fn Tower.put(edit self, level: Int, wanted: Placement) {
+  @restack(@level_of(wanted.id) else panic("the tower has no such floor"), level)
+  @twist(level, @stack[level].pose.inverse().then(wanted.pose))
+}
