@@ -35,13 +35,6 @@ fn draft(edit rng: Rng, brief: Brief) -> List<Plan> {
   for rooms in [2] + room_counts { floors.push(empty_floor(edit rng, rooms)) }
   join_rooms(edit rng, edit floors)
   add_decoys(edit rng, edit floors, brief.decoys)
-
-  var tenant_count = 0
-  for level in 0..floors.size {
-    move_in(edit floors[level], tenant_count, is_lobby: level == 0)
-    tenant_count += floors[level].tenants.size
-  }
-
   floors
 }
 
@@ -84,14 +77,16 @@ fn add_decoys(edit rng: Rng, edit floors: List<Plan>, decoys: Size) {
   }
 }
 
-// Numbers the floors in a random order, and draws each in a random pose, so that neither gives the
-// solution away. Returns none if the floors weren't a solution in the first place.
-fn scramble(edit rng: Rng, floors: [Plan]) -> Puzzle? {
+// Numbers the floors and their tenants in a random order, and draws each floor in a random pose, so
+// that nothing gives the solution away. Returns none if the floors weren't a solution.
+fn scramble(edit rng: Rng, take floors: List<Plan>) -> Puzzle? {
   var levels = List.filled_by(floors.size - 1, i => i + 1)
   rng.shuffle(edit levels)
+  move_in(edit floors[0], 0, is_lobby: true)
   var start = Tower(floors[0])
   var meant = List.filled(floors.size, tower.lobby)
   for level in levels {
+    move_in(edit floors[level], residents(start.floors()).size)
     pose = any_pose(edit rng)
     meant[level] = Placement { id: start.height(), pose: pose.inverse() }
     start.add(floors[level].posed(pose))

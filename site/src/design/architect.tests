@@ -1,4 +1,4 @@
-import ../rules/grid { all_cells }
+import ../rules/grid
 
 type SmallHeight = Int where 3 <= it <= 6
 
@@ -11,8 +11,9 @@ test "a new puzzle is as tall as its brief, starts unsolved and is tidily built"
   expect puzzle.tower.height() == height
   expect stranded(puzzle.tower.floors()).size >= people.size - 1
 
-  // The lobby has one tenant, two floors have three, and the others have two.
-  expect people.map(person => Int(person.id)).sorted() == List.filled_by(2 * height + 1, id => id)
+  // The lobby has one tenant, two floors have three, and the others have two. They're numbered as
+  // the floors are dealt, and not as they're solved.
+  expect people.map(person => Int(person.id)) == List.filled_by(2 * height + 1, id => id)
   for plan in puzzle.tower.plans {
     contents = plan.stairs + plan.openings + plan.tenants.map(tenant => tenant.home)
     expect Set.of(contents).size == contents.size and not plan.stairs.is_empty()
