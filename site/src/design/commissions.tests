@@ -28,8 +28,10 @@ fn could_work(floors: [Plan]) -> Bool {
   stranded(floors + [roof]).is_empty()
 }
 
-test "each tower of the street has exactly one solution" {
+test "each tower of the street has exactly one solution, and has to be restacked for it" {
   set_time_limit(120s)
   commission = commissions[each(0..commissions.size)]
-  expect count_solutions(design(commission.brief, commission.seed).tower, 1) == 1
+  puzzle = design(commission.brief, commission.seed)
+  expect count_solutions(puzzle.tower, 1) == 1
+  expect puzzle.tower.stack[1].id != puzzle.solution.stack[1].id
 }
