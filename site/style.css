@@ -3,12 +3,24 @@
 @palette { color: #ffc857; gray: cool }
 
 :root {
+  --lamp: #ffd98a;
+  --faint: #b4b7de;
+  --line: #ffffff21;
+  --font-size: 15px;
+  --radius: 10px;
   --joined: #2fd39a;
   --blocked: #ff6b81;
   --font-heading: "Iowan Old Style", "Palatino Linotype", Palatino, Georgia, serif;
 }
 
-main { min-height: 100dvh; background: linear-gradient(#0e1030, #1f1e4d 55%, #4a2f63) fixed }
+/* The look's own surfaces take the color of the night sky. */
+.dark {
+  --background: #14153a;
+  --card: #1d1e4a;
+  --popover: #23245a;
+  --secondary: #ffffff14;
+  --border: var(--line);
+}
 
 /* These are in the order of `paints` in names.stet. */
 .paint-0 { --paint: #c9b99c }

@@ -1,8 +1,11 @@
+import widgets/tooltips
+import ./views/desk { Desk }
 import ./views/stack { Stack }
 
 view Page() {
-  <main class="dark">
-    <h1>"The Twisting Tower"</h1>
-    <Stack/>
+  <main class="game dark">
+    <div class="left"><Desk/></div>
+    <div class="site"><Stack/></div>
+    <tooltips.Tooltips/>
   </main>
 }

@@ -1,11 +1,53 @@
 // The game that's being played, and what follows from it.
-import ./design/architect { design }
-import ./design/commissions { commissions }
-import ./rules/residents
+import extra/undo
+import ./game { Game }
+import ./rules/grid { Pose }
 import ./rules/routes { door, routes_to }
+import ./rules/tower { Tower }
 
-pub var puzzle = design(commissions[0].brief, commissions[0].seed)
+pub var game = Game(0)
+pub var history = undo.History<Tower>.new()
 
-pub live tower = @puzzle.tower
+pub live tower = @game.puzzle.tower
 pub live floors = @tower.floors()
 pub live exits = routes_to(@floors, door)
+
+pub fn twist(id: Size, change: Pose) {
+  level = movable_level(id) else return
+  var next = copy @tower
+  next.twist(level, change)
+  play(next)
+}
+
+pub fn restack(id: Size, to: Int) {
+  level = movable_level(id) else return
+  if to == level or not @tower.is_movable(to) { return }
+  var next = copy @tower
+  next.restack(level, to)
+  play(next)
+}
+
+// Moves a floor up by some levels, or down if the number is negative.
+pub fn raise(id: Size, levels: Int) {
+  if movable_level(id) is some(level) { restack(id, level + levels) }
+}
+
+fn movable_level(id: Size) -> Size? {
+  level = try @tower.level_of(id)
+  if @tower.is_movable(level) { level } else { none }
+}
+
+fn play(next: Tower) {
+  @history.record(@tower)
+  @game.rearrange(next)
+}
+
+pub fn undo_move() {
+  var earlier = copy @tower
+  if @history.undo(edit earlier) { @game.rearrange(earlier) }
+}
+
+pub fn redo_move() {
+  var later = copy @tower
+  if @history.redo(edit later) { @game.rearrange(later) }
+}

@@ -1,5 +1,41 @@
-/* The floors share the window's height, until they'd be too small to read. */
-.stack-of-floors { --storey: clamp(112px, (100dvh - 130px) / (var(--floors) + 0.3), 230px); padding-top: 40px }
-.storey { display: flex; align-items: center; justify-content: center; height: var(--storey) }
-h2 { width: 6rem; font-size: 1rem; color: var(--paint) }
-svg { height: 100%; aspect-ratio: 410 / 196; overflow: visible }
+/* The floors share the window's height, until they'd be too small to read. A row has to be exactly
+   as tall as its picture, since each stair is drawn up into the row above. */
+.tower {
+  --tag-width: 6.5rem;
+  --twists-width: 3.5rem;
+  --picture-shape: calc(410 / 196);
+  --storey: min(
+    clamp(116px, (100dvh - 24px) / (var(--floors) + 0.65), 240px),
+    (100cqw - var(--tag-width) - var(--twists-width)) / var(--picture-shape)
+  );
+  width: fit-content;
+  margin-inline: auto;
+  padding-block: calc(var(--storey) * 0.25) calc(var(--storey) * 0.4);
+}
+
+.storey { position: relative; display: flex; align-items: center; height: var(--storey) }
+.picture { flex: none; width: calc(var(--storey) * var(--picture-shape)); height: 100%; overflow: visible }
+
+.tag, .twists { display: flex; flex-direction: column; align-items: center; gap: 2px }
+.tag { width: var(--tag-width) }
+.twists { width: var(--twists-width); align-items: end }
+h2 { margin: 0; font: 600 1.05rem / 2rem var(--font-heading); color: var(--paint); white-space: nowrap }
+
+button { color: var(--paint); border-radius: 50%; position: relative }
+button:disabled { opacity: 0.2 }
+.twists button { background: #ffffff12 }
+button:hover:enabled { background: var(--paint); color: #15122e }
+
+.tower :global(.sortable) { display: block; margin: 0; padding: 0 }
+.tower :global(.sortable-row) { position: relative; display: block; padding: 0; border: 0; background: none; box-shadow: none; cursor: grab }
+.tower :global(.sortable-handle) { position: absolute; z-index: 1; left: -0.25rem; top: 50%; translate: 0 -50%; margin: 0 }
+
+@media (max-width: 560px) {
+  .tower { --tag-width: 2.25rem; --twists-width: 2.5rem }
+  .tag { gap: 2rem }
+  h2 { position: absolute; left: 2.6rem; top: 0.2rem; font-size: 0.9rem }
+  .tower :global(.sortable-handle) { left: 0.25rem }
+}
+
+/* While a floor is in the air, no stair can say where it ends. */
+.tower:has(:global(.lifted)) :global(.reach) { display: none }

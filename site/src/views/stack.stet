@@ -1,22 +1,86 @@
 // The exploded stack, with a row for each floor.
+import icons { Icon }
+import extra/sortable { Sortable }
 import ../names { floor_name, floor_paint }
 import ../picture/camera { storey }
+import ../rules/grid
 import ../state
 import ./floor { Floor }
 
 pub view Stack() {
-  <section class="stack-of-floors" aria-label="The tower" style.--floors={state.tower.height()}>
-    for placed in state.tower.stack.reversed() key placed.id { <Storey id={placed.id}/> }
+  live height = state.tower.height()
+
+  // The list runs down the page, so it starts with the top floor.
+  live movable = state.tower.stack[1..].reversed().map(placed => placed.id)
+
+  <section class="tower" aria-label="The tower" style.--floors={@height}>
+    <Sortable
+      items={@movable}
+      id={id => id}
+      name={id => floor_name(id)}
+      label="Floors"
+      on.move={state.restack(value.id, @height - 1 - value.to.index)}
+    >
+      view row(id) { <Storey id={id}/> }
+    </Sortable>
+    <Storey id={0}/>
   </section>
 }
 
 view Storey(id: Size) {
   level = state.tower.level_of(id) else return
+  name = floor_name(id)
 
   <div class="storey paint-{floor_paint(id)}">
-    <h2>{floor_name(id)}</h2>
-    <svg viewBox="-205 {-storey / 2.0} 410 {storey}" role="img" aria-label="{floor_name(id)} floor">
+    <div class="tag">
+      if level > 0 {
+        <Tool
+          label="Move {name} up"
+          icon={icons.chevron_up}
+          disabled={not state.tower.is_movable(level + 1)}
+          on.click={state.raise(id, 1)}
+        />
+      }
+      <h2>{name}</h2>
+      if level > 0 {
+        <Tool
+          label="Move {name} down"
+          icon={icons.chevron_down}
+          disabled={not state.tower.is_movable(level - 1)}
+          on.click={state.raise(id, -1)}
+        />
+      }
+    </div>
+    <svg
+      class="picture"
+      viewBox="-205 {-storey / 2.0} 410 {storey}"
+      role="img"
+      aria-label="{name} floor"
+    >
       <Floor level={level}/>
     </svg>
+    <div class="twists">
+      if level > 0 {
+        <Tool
+          label="Turn {name} counterclockwise"
+          icon={icons.rotate_ccw}
+          on.click={state.twist(id, grid.counterclockwise)}
+        />
+        <Tool
+          label="Turn {name} clockwise"
+          icon={icons.rotate_cw}
+          on.click={state.twist(id, grid.clockwise)}
+        />
+        <Tool
+          label="Mirror {name}"
+          icon={icons.flip_vertical_2}
+          on.click={state.twist(id, grid.mirrored)}
+        />
+      }
+    </div>
   </div>
+}
+
+view Tool(label: Str, icon: icons.Drawing, ...button) {
+  <button class="icon ghost" aria-label={label} data-tip={label} ...><Icon name={icon}/></button>
 }

@@ -1,0 +1,26 @@
+// What the page tests share.
+//
+// Most of them play the Gatehouse, which starts like this. A letter is a room, ^ is a stair, o is
+// an opening, and a capital is the tenant Ada, Bo, Cleo, Dev or Esme.
+//
+//     Lobby             Coral             Teal
+//     b  b^ b  b  b     b  bo b  b^ b     a  ao a  a  a
+//     b  b  bA b  b     a  a  a  bC b^    a^ a  aD a^ a
+//     b  b  b  b  b     a  aB a  b  b     a  a  a  b  b
+//     a  a^ a  a  a     a  ao a  b  b     b  bo bE b  b^
+//     a  a  a  a  a     a  a  a  bo b     b  b  b  b  b
+//
+// Teal belongs straight above the lobby. Coral goes on top, mirrored and then turned
+// counterclockwise.
+import test_tabs { BrowserTab, css }
+
+// From the top down, as they're shown.
+pub fn floor_order(tab: BrowserTab) -> List<Text> { tab.texts(css(".storey h2")) }
+
+pub fn figures(tab: BrowserTab) -> List<Text> { tab.texts(css(".figures li")) }
+
+pub fn solve_gatehouse(tab: BrowserTab) {
+  tab.click("Move Teal down")
+  tab.click("Mirror Coral")
+  tab.click("Turn Coral counterclockwise")
+}

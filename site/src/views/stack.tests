@@ -1,0 +1,64 @@
+import test_tabs { BrowserTab, css, open_tab, role, wait }
+import ../player { figures, floor_order, solve_gatehouse }
+
+with test_tabs
+
+// The numbers of connected stairs, of dead ends and of lit rooms.
+fn drawn(tab: BrowserTab) -> (Int, Int, Int) {
+  (tab.count(css(".stair.connected")), tab.count(css(".dead-end")), tab.count(css(".room.lit")))
+}
+
+test "the first tower starts with light in just the hall and the room above it" {
+  tab = open_tab("/")
+  expect floor_order(tab) == ["Teal", "Coral", "Lobby"]
+  expect figures(tab) == ["3 floors", "0 moves"]
+  expect drawn(tab) == (2, 2, 2)
+}
+
+test "three moves light every room" {
+  tab = open_tab("/")
+  solve_gatehouse(tab)
+  expect floor_order(tab) == ["Coral", "Teal", "Lobby"]
+  expect figures(tab) == ["3 floors", "3 moves"]
+  expect drawn(tab) == (5, 0, 6)
+}
+
+test "no floor can go above the top or below the lobby, and the lobby has no controls" {
+  tab = open_tab("/")
+  expect tab.is_disabled("Move Teal up") and tab.is_disabled("Move Coral down")
+  expect tab.is_enabled("Move Teal down") and tab.is_enabled("Move Coral up")
+  expect tab.is_visible("Mirror Teal") and not tab.is_visible("Mirror Lobby")
+}
+
+test "undo and redo walk through the moves" {
+  tab = open_tab("/")
+  expect tab.is_disabled("Undo") and tab.is_disabled("Redo")
+  solve_gatehouse(tab)
+  for _ in 0..3 { tab.click("Undo") }
+  expect drawn(tab) == (2, 2, 2) and tab.is_disabled("Undo")
+  for _ in 0..3 { tab.click("Redo") }
+  expect drawn(tab) == (5, 0, 6) and tab.is_disabled("Redo")
+}
+
+test "a floor can be dragged to another level" {
+  tab = open_tab("/")
+  tab.point_at(role(:img, "Teal floor"), 0.5, 0.5)
+  tab.pointer_down()
+  tab.point_at(role(:img, "Coral floor"), 0.5, 0.9)
+  wait(300ms)
+  tab.pointer_up()
+  expect floor_order(tab) == ["Coral", "Teal", "Lobby"]
+  expect figures(tab) == ["3 floors", "1 move"]
+}
+
+test "a drag that's called off moves nothing" {
+  tab = open_tab("/")
+  tab.point_at(role(:img, "Teal floor"), 0.5, 0.5)
+  tab.pointer_down()
+  tab.point_at(role(:img, "Coral floor"), 0.5, 0.9)
+  wait(300ms)
+  tab.press("escape")
+  tab.pointer_up()
+  expect floor_order(tab) == ["Teal", "Coral", "Lobby"]
+  expect figures(tab) == ["3 floors", "0 moves"]
+}
