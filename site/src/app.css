@@ -8,5 +8,5 @@
   background: linear-gradient(#0e1030, #1f1e4d 55%, #4a2f63) fixed;
 }
 
-.left { position: sticky; top: 0; padding-block: 1.75rem }
+.left, .right { position: sticky; top: 0; padding-block: 1.75rem }
 .site { container-type: inline-size; align-self: end }

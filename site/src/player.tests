@@ -19,6 +19,10 @@ pub fn floor_order(tab: BrowserTab) -> List<Text> { tab.texts(css(".storey h2"))
 
 pub fn figures(tab: BrowserTab) -> List<Text> { tab.texts(css(".figures li")) }
 
+pub fn stranded_names(tab: BrowserTab) -> List<Text> { tab.texts(css(".roll .stranded li")) }
+
+pub fn free_names(tab: BrowserTab) -> List<Text> { tab.texts(css(".roll .free li")) }
+
 pub fn solve_gatehouse(tab: BrowserTab) {
   tab.click("Move Teal down")
   tab.click("Mirror Coral")

@@ -2,6 +2,7 @@
 import extra/undo
 import ./game { Game }
 import ./rules/grid { Pose }
+import ./rules/residents { Resident }
 import ./rules/routes { door, routes_to }
 import ./rules/tower { Tower }
 
@@ -11,6 +12,10 @@ pub var history = undo.History<Tower>.new()
 pub live tower = @game.puzzle.tower
 pub live floors = @tower.floors()
 pub live exits = routes_to(@floors, door)
+pub live everyone = residents.residents(@floors)
+pub live stranded = residents.stranded(@floors)
+
+pub fn floor_id_of(person: Resident) -> Size { @tower.stack[person.home.level].id }
 
 pub fn twist(id: Size, change: Pose) {
   level = movable_level(id) else return

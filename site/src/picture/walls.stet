@@ -4,7 +4,7 @@ import ../rules/plan { Plan }
 import ./camera { Ground, middle_of, polygon, project }
 
 pub const wall_height = 8.0
-const slab_depth = 15.0
+pub const slab_depth = 15.0
 
 // One side of the cell `inside`.
 pub data Wall { from: Ground, to: Ground, inside: Cell, is_outer: Bool }

@@ -6,6 +6,8 @@ import ../rules/grid { Cell, all_cells }
 import ../rules/plan { Plan }
 import ../rules/routes { Spot, connects }
 import ../state
+import ./figure { Figure }
+import ./street { Door, Pavement }
 
 pub view Floor(level: Size) {
   live plan = state.floors[level]
@@ -13,6 +15,7 @@ pub view Floor(level: Size) {
   live walls = walls_of(@plan)
 
   <g>
+    if level == 0 { <Pavement/> }
     for room in Set.of(@plan.rooms) {
       cells = all_cells.filter(cell => @plan.room_at(cell) == room)
       <path class="room" class.lit={@lit.has(cells[0])} d={cells.map(tile).join("")}/>
@@ -32,6 +35,15 @@ pub view Floor(level: Size) {
         />
       </g>
     }
+    for person in state.everyone.filter(it => it.home.level == level) key person.id {
+      <Figure
+        id={person.id}
+        floor_id={state.floor_id_of(person)}
+        at={project(middle_of(person.home.cell))}
+        is_stranded={state.stranded.has(person)}
+      />
+    }
+    if level == 0 { <Door/> }
   </g>
 }
 

@@ -1,0 +1,35 @@
+// The lists of who is stranded, and who can get out.
+import ../names { floor_name, floor_paint, tenant_name }
+import ../rules/residents { Resident }
+import ../state
+
+pub view Roll() {
+  live free = state.everyone.filter(person => not state.stranded.has(person))
+
+  <section class="roll" aria-label="Tenants">
+    <p class="tally" role="status">
+      <strong>"{@free.size} of {state.everyone.size}"</strong>
+      " can reach the street"
+    </p>
+    <div class="meter">
+      <div style.width="{100 * @free.size / max(state.everyone.size, 1)}%"></div>
+    </div>
+    <h2 class="stranded-title">"Stranded"</h2>
+    <People people={state.stranded} class="stranded" if_none="Nobody. Call the inspector!"/>
+    <h2>"Can get out"</h2>
+    <People people={@free} class="free" if_none="Nobody yet."/>
+  </section>
+}
+
+view People(people: [Resident], if_none: Str, ...ul) {
+  if people.is_empty() {
+    <p class="nobody">{if_none}</p>
+    return
+  }
+
+  <ul ...>
+    for person in people.sorted_by(it => it.id) key person.id {
+      <li class="paint-{floor_paint(state.floor_id_of(person))}">{tenant_name(person.id)}</li>
+    }
+  </ul>
+}
