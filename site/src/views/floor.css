@@ -16,10 +16,11 @@
 .connected .tread { fill: #8ff0c8; stroke: #12684f }
 .connected .post { stroke: #12684f }
 
-.reach { fill: none; stroke-linecap: round; pointer-events: none; animation: appear 0.45s }
+.reach { fill: none; stroke-linecap: round; pointer-events: none; animation: appear 0.3s }
 .handrail { stroke: var(--joined); stroke-width: 2.4 }
 .landing { stroke: var(--joined); stroke-width: 3.5 }
 .plumb-line { stroke: var(--blocked); stroke-width: 1.6; stroke-dasharray: 1 6; opacity: 0.85 }
 .dead-end { stroke: var(--blocked); stroke-width: 3.5 }
+.swinging .reach { display: none }
 
-@keyframes appear { 0%, 40% { opacity: 0 } }
+@keyframes appear { from { opacity: 0 } }

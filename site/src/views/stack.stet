@@ -57,7 +57,7 @@ view Storey(id: Size) {
       role="img"
       aria-label="{name} floor"
     >
-      <Floor level={level}/>
+      <Floor level={level} plan={state.floors[level]} pose={state.tower.stack[level].pose}/>
     </svg>
     <div class="twists">
       if level > 0 {

@@ -3,8 +3,9 @@ import ../player { figures, floor_order, solve_gatehouse }
 
 with test_tabs
 
-// The numbers of connected stairs, of dead ends and of lit rooms.
+// The numbers of connected stairs, of dead ends and of lit rooms, once the floors are at rest.
 fn drawn(tab: BrowserTab) -> (Int, Int, Int) {
+  wait(400ms)
   (tab.count(css(".stair.connected")), tab.count(css(".dead-end")), tab.count(css(".room.lit")))
 }
 
