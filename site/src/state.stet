@@ -9,11 +9,22 @@ import ./rules/tower { Tower }
 pub var game = Game(0)
 pub var history = undo.History<Tower>.new()
 
+// The id of the tenant whose route is shown.
+pub var traced: Size? = none
+
 pub live tower = @game.puzzle.tower
 pub live floors = @tower.floors()
 pub live exits = routes_to(@floors, door)
 pub live everyone = residents.residents(@floors)
 pub live stranded = residents.stranded(@floors)
+
+pub live traced_route = @everyone
+  .first_where(person => person.id == @traced)
+  .map(person => residents.walk(@floors, person.home))
+
+pub fn toggle_trace(id: Size) {
+  @traced = if @traced == id { none } else { id }
+}
 
 pub fn floor_id_of(person: Resident) -> Size { @tower.stack[person.home.level].id }
 

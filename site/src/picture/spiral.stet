@@ -3,9 +3,9 @@ import math { tau }
 import ./camera { Ground, line, polygon, project, storey }
 
 const radius = 0.34
-const turns_per_storey = 5.0
+const turns_per_storey = 4.0
 const tread_count = 9
-const tread_rise = 3.6
+const tread_rise = 4.0
 
 // How much of a stair is drawn solid. The rest is drawn only if it connects, and as a line.
 pub const solid_height = tread_rise * F64(tread_count)

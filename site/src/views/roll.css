@@ -11,4 +11,7 @@
 .nobody { line-height: 1.75rem; color: var(--faint) }
 
 ul { display: flex; flex-wrap: wrap; gap: 0.3rem; padding: 0; list-style: none }
-li { margin: 0; padding: 0.2rem 0.65rem; border-radius: 1rem; background: #ffffff12; color: var(--paint) }
+li { margin: 0 }
+li button { padding: 0.2rem 0.65rem; border-radius: 1rem; background: #ffffff12; color: var(--paint) }
+li button:hover { background: #ffffff2b }
+li button[aria-pressed="true"] { background: var(--paint); color: #15122e }

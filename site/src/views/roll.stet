@@ -2,6 +2,7 @@
 import ../names { floor_name, floor_paint, tenant_name }
 import ../rules/residents { Resident }
 import ../state
+import ./trace { TracedSentence }
 
 pub view Roll() {
   live free = state.everyone.filter(person => not state.stranded.has(person))
@@ -18,6 +19,7 @@ pub view Roll() {
     <People people={state.stranded} class="stranded" if_none="Nobody. Call the inspector!"/>
     <h2>"Can get out"</h2>
     <People people={@free} class="free" if_none="Nobody yet."/>
+    <TracedSentence/>
   </section>
 }
 
@@ -29,7 +31,15 @@ view People(people: [Resident], if_none: Str, ...ul) {
 
   <ul ...>
     for person in people.sorted_by(it => it.id) key person.id {
-      <li class="paint-{floor_paint(state.floor_id_of(person))}">{tenant_name(person.id)}</li>
+      <li class="paint-{floor_paint(state.floor_id_of(person))}">
+        <button
+          class="plain"
+          aria-pressed={state.traced == person.id}
+          on.click={state.toggle_trace(person.id)}
+        >
+          {tenant_name(person.id)}
+        </button>
+      </li>
     }
   </ul>
 }

@@ -25,3 +25,23 @@ test "nobody is stranded in the solved tower" {
   expect free_names(tab) == ["Ada", "Bo", "Cleo", "Dev", "Esme"]
   expect tab.is_visible("Nobody. Call the inspector!")
 }
+
+test "picking a tenant shows their route, which follows the moves" {
+  tab = open_tab("/")
+  tab.click("Bo")
+  expect tab.is_visible("Bo goes down 1 flight.")
+
+  // That's from (1, 2) on the first floor, to the door at (2, 4) in the lobby.
+  path = tab.attribute(css(".trace .dashes"), "d") else ""
+  expect path.starts_with("M-55.7 -207.1L") and path.ends_with("L-44.5 55.7")
+
+  tab.click("Ada")
+  expect tab.is_visible("Ada has no way out. The line shows how near they get.")
+  expect tab.count(css(".trace.blocked")) == 1
+  solve_gatehouse(tab)
+  expect tab.is_visible("Ada climbs 2 flights, and goes down 2.")
+  expect tab.count(css(".trace.blocked")) == 0
+
+  tab.click("Ada")
+  expect tab.count(css(".trace")) == 0
+}

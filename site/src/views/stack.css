@@ -38,4 +38,4 @@ button:hover:enabled { background: var(--paint); color: #15122e }
 }
 
 /* While a floor is in the air, no stair can say where it ends. */
-.tower:has(:global(.lifted)) :global(.reach) { display: none }
+.tower:has(:global(.lifted)) :global(:is(.reach, .trace)) { display: none }

@@ -6,6 +6,7 @@ import ../picture/camera { storey }
 import ../rules/grid
 import ../state
 import ./floor { Floor }
+import ./trace { TracedLine }
 
 pub view Stack() {
   live height = state.tower.height()
@@ -58,6 +59,8 @@ view Storey(id: Size) {
       aria-label="{name} floor"
     >
       <Floor level={level} plan={state.floors[level]} pose={state.tower.stack[level].pose}/>
+      // The lobby is painted last, so what spans several floors goes in its picture.
+      if level == 0 { <TracedLine/> }
     </svg>
     <div class="twists">
       if level > 0 {
