@@ -1,5 +1,7 @@
 import widgets/tooltips
+import ./inspection
 import ./views/desk { Desk }
+import ./views/report { Report }
 import ./views/roll { Roll }
 import ./views/stack { Stack }
 
@@ -8,6 +10,7 @@ view Page() {
     <div class="left"><Desk/></div>
     <div class="site"><Stack/></div>
     <div class="right"><Roll/></div>
+    if inspection.has_report { <Report/> }
     <tooltips.Tooltips/>
   </main>
 }

@@ -2,7 +2,8 @@
 import json { Json }
 import ./design/architect { design }
 import ./design/commissions { commissions }
-import ./rules/puzzle { Puzzle }
+import ./design/extension
+import ./rules/puzzle { Puzzle, is_solved }
 import ./rules/tower { Tower }
 
 pub type Game {
@@ -10,7 +11,11 @@ pub type Game {
   pub readonly number: Size,
   pub readonly puzzle: Puzzle,
   pub readonly moves: Size = 0,
+  pub readonly failures: Size = 0,
+  pub readonly is_passed: Bool = false,
 }
+  // Only a tower that everyone can leave has a certificate.
+  claim if @is_passed { is_solved(@puzzle.tower) }
 
 pub Game is Json
 
@@ -19,8 +24,24 @@ pub fn Game.new(number: Size) -> Game {
 }
 
 pub fn Game.rearrange(edit self, tower: Tower) {
-  require tower.plans == @puzzle.tower.plans
+  require tower.plans == @puzzle.tower.plans and not @is_passed
 
   @puzzle.rearrange(tower)
   @moves += 1
+}
+
+// The seed decides what the new floor is like, if there has to be one.
+pub fn Game.inspect(edit self, seed: Int) {
+  claim @is_passed == is_solved(old @puzzle.tower)
+  claim if @is_passed { @puzzle == old @puzzle } else { @failures == old @failures + 1 }
+  claim @puzzle.tower.height() <= old @puzzle.tower.height() + 1
+  claim @puzzle.tower.stack.starts_with(old @puzzle.tower.stack)
+
+  if is_solved(@puzzle.tower) {
+    @is_passed = true
+    return
+  }
+
+  @failures += 1
+  extension.extend(edit @puzzle, seed)
 }

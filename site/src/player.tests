@@ -28,3 +28,9 @@ pub fn solve_gatehouse(tab: BrowserTab) {
   tab.click("Mirror Coral")
   tab.click("Turn Coral counterclockwise")
 }
+
+// Calls the inspector, and goes straight to the report.
+pub fn inspect(tab: BrowserTab) {
+  tab.click("Call the inspector")
+  tab.click("Skip to the verdict")
+}

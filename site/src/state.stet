@@ -1,6 +1,7 @@
 // The game that's being played, and what follows from it.
 import extra/undo
 import ./game { Game }
+import ./inspection
 import ./rules/grid { Pose }
 import ./rules/residents { Resident }
 import ./rules/routes { door, routes_to }
@@ -12,7 +13,10 @@ pub var history = undo.History<Tower>.new()
 // The id of the tenant whose route is shown.
 pub var traced: Size? = none
 
-pub live tower = @game.puzzle.tower
+pub live tower = inspection.visit?.tower else @game.puzzle.tower
+pub live can_move = inspection.visit is none and not @game.is_passed
+pub live can_undo = @can_move and @history.can_undo()
+pub live can_redo = @can_move and @history.can_redo()
 pub live floors = @tower.floors()
 pub live exits = routes_to(@floors, door)
 pub live everyone = residents.residents(@floors)
@@ -50,7 +54,7 @@ pub fn raise(id: Size, levels: Int) {
 
 fn movable_level(id: Size) -> Size? {
   level = try @tower.level_of(id)
-  if @tower.is_movable(level) { level } else { none }
+  if @can_move and @tower.is_movable(level) { level } else { none }
 }
 
 fn play(next: Tower) {
@@ -60,10 +64,20 @@ fn play(next: Tower) {
 
 pub fn undo_move() {
   var earlier = copy @tower
-  if @history.undo(edit earlier) { @game.rearrange(earlier) }
+  if @can_move and @history.undo(edit earlier) { @game.rearrange(earlier) }
 }
 
 pub fn redo_move() {
   var later = copy @tower
-  if @history.redo(edit later) { @game.rearrange(later) }
+  if @can_move and @history.redo(edit later) { @game.rearrange(later) }
+}
+
+pub fn call_inspector() {
+  if not @can_move { return }
+  inspection.begin(@tower)
+  @game.inspect(Random.below(1_000_000_000))
+  @traced = none
+
+  // The earlier towers lack the new floor.
+  @history.clear()
 }

@@ -12,10 +12,10 @@ data Waypoint { point: Point, seconds: F64 }
 
 pub type Trail { waypoints: List<Waypoint> } where waypoints.size > 0
 
-pub fn Trail.new(route: [Spot]) -> Trail {
+pub fn Trail.new(route: [Spot], delay: F64 = 0.0) -> Trail {
   require route.size > 0
 
-  var trail = Trail { waypoints: [Waypoint { point: point_of(route[0]), seconds: 0.0 }] }
+  var trail = Trail { waypoints: [Waypoint { point: point_of(route[0]), seconds: delay }] }
   for i in 1..route.size {
     (from, to) = (route[i - 1], route[i])
     if from.level != to.level { trail.climb(from, to) }

@@ -11,3 +11,7 @@ h2 { margin: 0; font: 600 1.5rem / 1.2 var(--font-heading) }
 .figures li { margin: 0 }
 .tools { display: flex; gap: 0.5rem }
 .tools button { flex: 1; padding-inline: 0.5rem }
+
+.call { display: grid; gap: 0.5rem; text-align: center }
+.call button { height: 2.9rem; font-size: 1.05rem; font-weight: 600 }
+.call small { color: var(--faint) }

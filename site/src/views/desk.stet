@@ -1,6 +1,7 @@
 // The panel that names the tower, and has the buttons that aren't any one floor's.
 import icons { Icon }
 import ../design/commissions { commissions }
+import ../inspection
 import ../state
 
 pub view Desk() {
@@ -20,12 +21,45 @@ pub view Desk() {
       <li>{state.game.moves.with_noun("move", "moves")}</li>
     </ul>
     <div class="tools">
-      <button disabled={not state.history.can_undo()} on.click={state.undo_move()}>
+      <button disabled={not state.can_undo} on.click={state.undo_move()}>
         <Icon name={icons.undo_2}/>"Undo"
       </button>
-      <button disabled={not state.history.can_redo()} on.click={state.redo_move()}>
+      <button disabled={not state.can_redo} on.click={state.redo_move()}>
         <Icon name={icons.redo_2}/>"Redo"
       </button>
     </div>
+    <MainButton/>
   </header>
+}
+
+table Step | label: Str            | note: Str {
+  call     | "Call the inspector"  | "If anyone is stranded, you get one more floor."
+  skip     | "Skip to the verdict" | "Everyone is heading for the door."
+}
+
+// One button does whatever comes next, so that it keeps the focus from step to step.
+view MainButton() {
+  live step: Step = if inspection.visit is not none { :skip } else { :call }
+
+  fn take_step(event: PointerEvent) {
+    // The second half of a double click was meant for the step before.
+    if event.click_count > 1 { return }
+    match @step {
+      :call => state.call_inspector()
+      :skip => inspection.skip()
+    }
+  }
+
+  <div class="call">
+    <button class="primary" on.click={take_step(event)}>
+      <Icon name={icon_for(@step)}/>
+      {@step.label}
+    </button>
+    <small>{@step.note}</small>
+  </div>
+}
+
+table icon_for(step: Step) -> icons.Drawing {
+  :call => icons.bell_ring
+  :skip => icons.fast_forward
 }

@@ -1,4 +1,5 @@
 // The picture of one floor.
+import ../inspection
 import ../picture/camera { Point, line, middle_of, polygon, project, storey }
 import ../picture/spiral
 import ../picture/swing { Swing }
@@ -17,6 +18,7 @@ pub view Floor(level: Size, plan: Plan, pose: Pose) {
   var swing = Swing {}
 
   live lit = all_cells.filter(cell => state.exits.has(Spot { level, cell }))
+  live at_home = state.everyone.filter(it => it.home.level == level and inspection.visit is none)
 
   task follow_pose {
     restart on pose
@@ -39,7 +41,7 @@ pub view Floor(level: Size, plan: Plan, pose: Pose) {
     for cell in plan.stairs.sorted_by(it => (it.y, it.x)) key cell.index() {
       <Stair level={level} cell={cell} at={place(cell, @swing)}/>
     }
-    for person in state.everyone.filter(it => it.home.level == level) key person.id {
+    for person in @at_home key person.id {
       <Figure
         id={person.id}
         floor_id={state.floor_id_of(person)}

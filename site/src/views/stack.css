@@ -39,3 +39,5 @@ button:hover:enabled { background: var(--paint); color: #15122e }
 
 /* While a floor is in the air, no stair can say where it ends. */
 .tower:has(:global(.lifted)) :global(:is(.reach, .trace)) { display: none }
+.locked button, .locked :global(.sortable-handle) { visibility: hidden }
+.locked { pointer-events: none }

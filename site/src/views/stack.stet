@@ -1,10 +1,12 @@
 // The exploded stack, with a row for each floor.
 import icons { Icon }
 import extra/sortable { Sortable }
+import ../inspection
 import ../names { floor_name, floor_paint }
 import ../picture/camera { storey }
 import ../rules/grid
 import ../state
+import ./crowd { Crowd }
 import ./floor { Floor }
 import ./trace { TracedLine }
 
@@ -14,7 +16,12 @@ pub view Stack() {
   // The list runs down the page, so it starts with the top floor.
   live movable = state.tower.stack[1..].reversed().map(placed => placed.id)
 
-  <section class="tower" aria-label="The tower" style.--floors={@height}>
+  <section
+    class="tower"
+    aria-label="The tower"
+    class.locked={not state.can_move}
+    style.--floors={@height}
+  >
     <Sortable
       items={@movable}
       id={id => id}
@@ -60,7 +67,10 @@ view Storey(id: Size) {
     >
       <Floor level={level} plan={state.floors[level]} pose={state.tower.stack[level].pose}/>
       // The lobby is painted last, so what spans several floors goes in its picture.
-      if level == 0 { <TracedLine/> }
+      if level == 0 {
+        <TracedLine/>
+        if inspection.visit is some(visit) { <Crowd procession={visit.procession}/> }
+      }
     </svg>
     <div class="twists">
       if level > 0 {

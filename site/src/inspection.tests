@@ -1,0 +1,53 @@
+import test_tabs { css, open_tab, wait }
+import ./player { figures, floor_order, inspect, solve_gatehouse, stranded_names }
+
+with test_tabs
+
+test "in a solved tower everyone walks out, and it passes" {
+  tab = open_tab("/")
+  solve_gatehouse(tab)
+  tab.set_frame_rate(10)
+  tab.click("Call the inspector")
+  wait(500ms)
+  expect tab.count(css(".walking")) == 5 and tab.count(css(".figure")) == 5
+  wait(12s)
+  expect tab.count(css(".outside")) == 5
+  expect tab.is_visible("Passed") and tab.is_visible("All 5 tenants reached the street.")
+  tab.click("Admire it")
+  expect figures(tab) == ["3 floors", "3 moves"]
+  expect not tab.is_visible("Mirror Teal") and tab.is_disabled("Undo")
+}
+
+test "a failed inspection names the stranded, and then adds a floor on top" {
+  tab = open_tab("/")
+  tab.click("Move Teal down")
+  inspect(tab)
+  expect tab.is_visible("Failed") and tab.is_visible("4 tenants couldn't reach the street:")
+  expect tab.texts(css(".names")) == ["Ada, Bo, Cleo, Dev"]
+  expect tab.count(css(".outside")) == 1 and tab.count(css(".crowd .stranded")) == 4
+  expect tab.has_text(css(".order"), "named Plum.")
+  expect floor_order(tab) == ["Coral", "Teal", "Lobby"]
+
+  tab.click("Back to work")
+  expect floor_order(tab) == ["Plum", "Coral", "Teal", "Lobby"]
+  expect figures(tab) == ["4 floors", "1 move"]
+  expect stranded_names(tab).has("Finn") and tab.is_disabled("Undo")
+}
+
+test "the floors can't be moved while the tenants are walking" {
+  tab = open_tab("/")
+  tab.click("Mirror Teal")
+  expect tab.is_visible("Mirror Teal") and tab.is_enabled("Undo")
+  tab.click("Call the inspector")
+  expect not tab.is_visible("Mirror Teal") and tab.is_disabled("Undo")
+}
+
+test "a double click calls the inspector once, and doesn't skip the walk" {
+  tab = open_tab("/")
+  tab.double_click("Call the inspector")
+  expect not tab.is_visible("Failed")
+  tab.click("Skip to the verdict")
+  expect tab.is_visible("Failed")
+  tab.press("escape")
+  expect floor_order(tab).size == 4
+}
