@@ -1,3 +1,4 @@
+import widgets/toasts
 import widgets/tooltips
 import ./inspection
 import ./views/desk { Desk }
@@ -11,6 +12,7 @@ view Page() {
     <div class="site"><Stack/></div>
     <div class="right"><Roll/></div>
     if inspection.has_report { <Report/> }
+    <toasts.ToastList/>
     <tooltips.Tooltips/>
   </main>
 }

@@ -11,6 +11,7 @@ pub type Game {
   pub readonly number: Size,
   pub readonly puzzle: Puzzle,
   pub readonly moves: Size = 0,
+  pub readonly hints: Size = 0,
   pub readonly failures: Size = 0,
   pub readonly is_passed: Bool = false,
 }
@@ -28,6 +29,14 @@ pub fn Game.rearrange(edit self, tower: Tower) {
 
   @puzzle.rearrange(tower)
   @moves += 1
+}
+
+// Puts one floor right, and returns its level. Returns none if the tower is already solved.
+pub fn Game.take_hint(edit self) -> Size? {
+  hint = try @puzzle.hint()
+  @rearrange(hint.tower)
+  @hints += 1
+  hint.level
 }
 
 // The seed decides what the new floor is like, if there has to be one.

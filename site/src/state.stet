@@ -1,7 +1,9 @@
 // The game that's being played, and what follows from it.
 import extra/undo
+import widgets/toasts
 import ./game { Game }
 import ./inspection
+import ./names { floor_name }
 import ./rules/grid { Pose }
 import ./rules/residents { Resident }
 import ./rules/routes { door, routes_to }
@@ -70,6 +72,19 @@ pub fn undo_move() {
 pub fn redo_move() {
   var later = copy @tower
   if @can_move and @history.redo(edit later) { @game.rearrange(later) }
+}
+
+pub fn take_hint() {
+  if not @can_move { return }
+  before = copy @tower
+  level = @game.take_hint() else {
+    toasts.show("Everyone can get out already. Call the inspector!")
+    return
+  }
+
+  @history.record(before)
+  (placed, below) = (@tower.stack[level], @tower.stack[level - 1])
+  toasts.show("{floor_name(placed.id)} goes above {floor_name(below.id)}, this way round.")
 }
 
 pub fn call_inspector() {

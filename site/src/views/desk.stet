@@ -27,6 +27,13 @@ pub view Desk() {
       <button disabled={not state.can_redo} on.click={state.redo_move()}>
         <Icon name={icons.redo_2}/>"Redo"
       </button>
+      <button
+        disabled={not state.can_move}
+        data-tip="Puts one floor right"
+        on.click={state.take_hint()}
+      >
+        <Icon name={icons.lightbulb}/>"Hint"
+      </button>
     </div>
     <MainButton/>
   </header>
