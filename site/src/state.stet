@@ -1,20 +1,25 @@
 // The game that's being played, and what follows from it.
+import storage
 import extra/undo
 import widgets/toasts
 import ./game { Game }
 import ./inspection
 import ./names { floor_name }
+import ./progress { Progress }
 import ./rules/grid { Pose }
 import ./rules/residents { Resident }
 import ./rules/routes { door, routes_to }
 import ./rules/tower { Tower }
 
-pub var game = Game(0)
+live saved =
+  storage.slot("progress", Progress { game: Game(0) }, on.outside_change: forget_session())
+
 pub var history = undo.History<Tower>.new()
 
 // The id of the tenant whose route is shown.
 pub var traced: Size? = none
 
+pub live game = @saved.value.game
 pub live tower = inspection.visit?.tower else @game.puzzle.tower
 pub live can_move = inspection.visit is none and not @game.is_passed
 pub live can_undo = @can_move and @history.can_undo()
@@ -27,6 +32,21 @@ pub live stranded = residents.stranded(@floors)
 pub live traced_route = @everyone
   .first_where(person => person.id == @traced)
   .map(person => residents.walk(@floors, person.home))
+
+// Every change to the game goes through here, and is saved at once.
+fn change_game<R>(change: fn(edit Game) -> R) -> R {
+  var progress = copy @saved.value
+  result = change(edit progress.game)
+  @saved.set(progress)
+  result
+}
+
+// Drops what belonged to the game before, when another takes its place.
+fn forget_session() {
+  @history.clear()
+  @traced = none
+  inspection.close()
+}
 
 pub fn toggle_trace(id: Size) {
   @traced = if @traced == id { none } else { id }
@@ -61,23 +81,23 @@ fn movable_level(id: Size) -> Size? {
 
 fn play(next: Tower) {
   @history.record(@tower)
-  @game.rearrange(next)
+  change_game((edit it) => it.rearrange(next))
 }
 
 pub fn undo_move() {
   var earlier = copy @tower
-  if @can_move and @history.undo(edit earlier) { @game.rearrange(earlier) }
+  if @can_move and @history.undo(edit earlier) { change_game((edit it) => it.rearrange(earlier)) }
 }
 
 pub fn redo_move() {
   var later = copy @tower
-  if @can_move and @history.redo(edit later) { @game.rearrange(later) }
+  if @can_move and @history.redo(edit later) { change_game((edit it) => it.rearrange(later)) }
 }
 
 pub fn take_hint() {
   if not @can_move { return }
   before = copy @tower
-  level = @game.take_hint() else {
+  level = change_game((edit it) => it.take_hint()) else {
     toasts.show("Everyone can get out already. Call the inspector!")
     return
   }
@@ -90,7 +110,8 @@ pub fn take_hint() {
 pub fn call_inspector() {
   if not @can_move { return }
   inspection.begin(@tower)
-  @game.inspect(Random.below(1_000_000_000))
+  seed = Random.below(1_000_000_000)
+  change_game((edit it) => it.inspect(seed))
   @traced = none
 
   // The earlier towers lack the new floor.

@@ -1,0 +1,49 @@
+import test_tabs { open_tab, wait }
+import ./player { figures, floor_order, inspect, solve_gatehouse, stranded_names }
+
+with test_tabs
+
+test "the game is still there after a reload" {
+  tab = open_tab("/")
+  solve_gatehouse(tab)
+  tab.reload()
+  expect figures(tab) == ["3 floors", "3 moves"] and stranded_names(tab).is_empty()
+}
+
+test "reloading during the walk doesn't escape the new floor" {
+  tab = open_tab("/")
+  tab.click("Call the inspector")
+  tab.reload()
+  expect floor_order(tab) == ["Plum", "Teal", "Coral", "Lobby"]
+}
+
+test "a floor that's added in another tab shows here, and can't be undone away" {
+  (here, there) = (open_tab("/"), open_tab("/"))
+  here.click("Mirror Teal")
+  wait(1s)
+  inspect(there)
+  wait(1s)
+  expect figures(here) == ["4 floors", "1 move"] and here.is_disabled("Undo")
+
+  here.click("Move Plum down")
+  wait(1s)
+  expect floor_order(there) == ["Teal", "Plum", "Coral", "Lobby"] and not there.is_visible("Failed")
+}
+
+test "a save that claims a certificate it hasn't earned is ignored" {
+  tab = open_tab("/")
+  tab.click("Mirror Teal")
+  text = tab.stored(:local, "progress") else ""
+  expect text.contains(`"is_passed":false`)
+  tab.store(:local, "progress", text.replace(`"is_passed":false`, `"is_passed":true`))
+  tab.reload()
+  expect figures(tab) == ["3 floors", "0 moves"] and tab.is_visible("Call the inspector")
+}
+
+test "the game can still be played when nothing can be saved" {
+  tab = open_tab("/")
+  tab.set_storage_full(true)
+  solve_gatehouse(tab)
+  inspect(tab)
+  expect tab.is_visible("Passed")
+}
