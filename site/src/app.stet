@@ -1,7 +1,9 @@
+import widgets/dialog
 import widgets/toasts
 import widgets/tooltips
 import ./inspection
 import ./views/desk { Desk }
+import ./views/picker
 import ./views/report { Report }
 import ./views/roll { Roll }
 import ./views/stack { Stack }
@@ -12,6 +14,8 @@ view Page() {
     <div class="site"><Stack/></div>
     <div class="right"><Roll/></div>
     if inspection.has_report { <Report/> }
+    if picker.is_open { <picker.Picker/> }
+    <dialog.ConfirmDialog/>
     <toasts.ToastList/>
     <tooltips.Tooltips/>
   </main>

@@ -1,14 +1,14 @@
 // One tower's game, from the first move to the certificate.
 import json { Json }
-import ./design/architect { design }
-import ./design/commissions { commissions }
+import ./design/architect { Brief, Height, design }
+import ./design/commissions { Number, commissions }
 import ./design/extension
 import ./rules/puzzle { Puzzle, is_solved }
 import ./rules/tower { Tower }
 
 pub type Game {
-  // The position in `commissions`.
-  pub readonly number: Size,
+  // A tower that was made up on the spot has no number.
+  pub readonly number: Number?,
   pub readonly puzzle: Puzzle,
   pub readonly moves: Size = 0,
   pub readonly hints: Size = 0,
@@ -20,9 +20,26 @@ pub type Game {
 
 pub Game is Json
 
-pub fn Game.new(number: Size) -> Game {
+pub fn Game.new(number: Number) -> Game {
   Game { number, puzzle: design(commissions[number].brief, commissions[number].seed) }
 }
+
+pub fn Game.surprise(height: Height, seed: Int) -> Game {
+  Game {
+    number: none,
+    puzzle: design(Brief { height, three_room_floors: height / 2, decoys: height }, seed),
+  }
+}
+
+pub fn Game.name(self) -> Text {
+  if @number is some(number) { commissions[number].name } else { "The Surprise" }
+}
+
+// Whether there's work that would be lost by starting another game.
+pub fn Game.is_under_way(self) -> Bool { @moves + @failures > 0 and not @is_passed }
+
+// The next tower in the street, if there is one.
+pub fn Game.next_number(self) -> Number? { Number.of(try @number + 1) }
 
 pub fn Game.rearrange(edit self, tower: Tower) {
   require tower.plans == @puzzle.tower.plans and not @is_passed

@@ -19,7 +19,8 @@ pub var history = undo.History<Tower>.new()
 // The id of the tenant whose route is shown.
 pub var traced: Size? = none
 
-pub live game = @saved.value.game
+pub live progress = @saved.value
+pub live game = @progress.game
 pub live tower = inspection.visit?.tower else @game.puzzle.tower
 pub live can_move = inspection.visit is none and not @game.is_passed
 pub live can_undo = @can_move and @history.can_undo()
@@ -35,9 +36,10 @@ pub live traced_route = @everyone
 
 // Every change to the game goes through here, and is saved at once.
 fn change_game<R>(change: fn(edit Game) -> R) -> R {
-  var progress = copy @saved.value
-  result = change(edit progress.game)
-  @saved.set(progress)
+  var next = copy @progress
+  result = change(edit next.game)
+  next.take_note()
+  @saved.set(next)
   result
 }
 
@@ -46,6 +48,11 @@ fn forget_session() {
   @history.clear()
   @traced = none
   inspection.close()
+}
+
+pub fn start(new_game: Game) {
+  forget_session()
+  change_game((edit it) => it = new_game)
 }
 
 pub fn toggle_trace(id: Size) {

@@ -19,6 +19,9 @@ pub const commissions: List<Commission> = [
   commission("Escher's Folly", 7, three_room_floors: 6, decoys: 8, seed: 1115),
 ]
 
+// A position in `commissions`.
+pub type Number = Int where 0 <= it < commissions.size
+
 fn commission(
   name: Text,
   height: Int,

@@ -1,20 +1,24 @@
 // The panel that names the tower, and has the buttons that aren't any one floor's.
 import icons { Icon }
-import ../design/commissions { commissions }
 import ../inspection
 import ../state
+import ./picker
 
 pub view Desk() {
-  live number = state.game.number
-
   <header class="desk">
     <h1>"The Twisting Tower"</h1>
     <p class="pitch">
       "Turn, mirror and restack the floors until stairs meet openings, and every tenant can walk to the street."
     </p>
     <hgroup>
-      <p>"No. {@number + 1} Spiral Street"</p>
-      <h2>{commissions[@number].name}</h2>
+      <p>
+        if state.game.number is some(number) {
+          "No. {number + 1} Spiral Street"
+        } else {
+          "Off the map"
+        }
+      </p>
+      <h2>{state.game.name()}</h2>
     </hgroup>
     <ul class="figures">
       <li>{state.tower.height().with_noun("floor", "floors")}</li>
@@ -36,17 +40,29 @@ pub view Desk() {
       </button>
     </div>
     <MainButton/>
+    <nav>
+      <button class="ghost" on.click={picker.open()}>
+        <Icon name={icons.building_2}/>"All towers"
+      </button>
+    </nav>
   </header>
 }
 
 table Step | label: Str            | note: Str {
   call     | "Call the inspector"  | "If anyone is stranded, you get one more floor."
   skip     | "Skip to the verdict" | "Everyone is heading for the door."
+  go_on    | "Next tower"          | "This one has its certificate."
 }
 
 // One button does whatever comes next, so that it keeps the focus from step to step.
 view MainButton() {
-  live step: Step = if inspection.visit is not none { :skip } else { :call }
+  live step: Step = if inspection.visit is not none {
+    :skip
+  } else if state.game.is_passed {
+    :go_on
+  } else {
+    :call
+  }
 
   fn take_step(event: PointerEvent) {
     // The second half of a double click was meant for the step before.
@@ -54,6 +70,7 @@ view MainButton() {
     match @step {
       :call => state.call_inspector()
       :skip => inspection.skip()
+      :go_on => picker.go_on()
     }
   }
 
@@ -67,6 +84,7 @@ view MainButton() {
 }
 
 table icon_for(step: Step) -> icons.Drawing {
-  :call => icons.bell_ring
-  :skip => icons.fast_forward
+  :call  => icons.bell_ring
+  :skip  => icons.fast_forward
+  :go_on => icons.arrow_right
 }

@@ -3,6 +3,7 @@ import widgets/dialog
 import ../inspection
 import ../names { floor_name, tenant_name }
 import ../state
+import ./picker
 
 pub view Report() {
   <dialog.Dialog class="report" aria-label="The inspector's report" on.close={inspection.close()}>
@@ -15,7 +16,8 @@ view Certificate() {
   <h2 class="stamp passed">"Passed"</h2>
   <p>"All {state.everyone.size} tenants reached the street."</p>
   <footer>
-    <button class="primary" autofocus on.click={inspection.close()}>"Admire it"</button>
+    <button on.click={inspection.close()}>"Admire it"</button>
+    <button class="primary" autofocus on.click={picker.go_on()}>"Next tower"</button>
   </footer>
 }
 

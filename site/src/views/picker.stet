@@ -1,0 +1,72 @@
+// The street of towers to choose from.
+import icons { Icon }
+import widgets/dialog
+import ../design/commissions { Number, commissions }
+import ../game { Game }
+import ../inspection
+import ../state
+import ./elevation { Elevation }
+
+pub var is_open = false
+
+pub fn open() { @is_open = true }
+
+// After the last tower, or one that has no number, the player chooses.
+pub fn go_on() {
+  inspection.close()
+  if state.game.next_number() is some(number) { state.start(Game(number)) } else { open() }
+}
+
+// Asks first, if that would throw away work.
+fn start(game: Game) {
+  if state.game.is_under_way() {
+    is_sure = await dialog.confirm(
+      "Give up on {state.game.name()}?",
+      detail: "Your moves there will be lost.",
+      accept: "Give up",
+      decline: "Keep working",
+    )
+    if not is_sure { return }
+  }
+
+  state.start(game)
+  @is_open = false
+}
+
+pub view Picker() {
+  <dialog.Dialog class="picker" aria-label="Spiral Street" on.close={@is_open = false}>
+    <header>
+      <h2>"Spiral Street"</h2>
+      <button class="icon ghost" aria-label="Close" on.click={@is_open = false}>
+        <Icon name={icons.x}/>
+      </button>
+    </header>
+    <p>"Each of these towers has exactly one solution. Its lights come on when it passes."</p>
+    <ol>
+      for number in 0..commissions.size { <li><Lot number={number}/></li> }
+    </ol>
+    <footer>
+      <span>"Or build one that nobody has seen:"</span>
+      for height in [4, 6, 8] {
+        <button on.click={await start(Game.surprise(height, Random.below(1_000_000_000)))}>
+          "{height} floors"
+        </button>
+      }
+    </footer>
+  </dialog.Dialog>
+}
+
+view Lot(number: Number) {
+  commission = commissions[number]
+  is_passed = state.progress.passed.has(number)
+
+  <button
+    class="plain lot"
+    aria-label={commission.name}
+    aria-current={state.game.number == number}
+    on.click={await start(Game(number))}
+  >
+    <Elevation floors={commission.brief.height} variety={number} is_lit={is_passed}/>
+    <span class="name">"{number + 1}. {commission.name}"</span>
+  </button>
+}

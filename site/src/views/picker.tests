@@ -1,0 +1,58 @@
+import test_tabs { BrowserTab, css, open_tab }
+import ../player { figures, inspect, solve_gatehouse }
+
+with test_tabs
+
+fn tower_name(tab: BrowserTab) -> List<Text> { tab.texts(css(".desk h2")) }
+
+test "a pass leads to the next tower, and lights the first in the street for good" {
+  tab = open_tab("/")
+  solve_gatehouse(tab)
+  inspect(tab)
+  tab.click("Next tower")
+  expect tower_name(tab) == ["Pepper Mill"] and figures(tab) == ["3 floors", "0 moves"]
+  expect tab.is_visible("No. 2 Spiral Street")
+  tab.reload()
+  tab.click("All towers")
+  expect tab.texts(css(".lot:has(.lit) .name")) == ["1. The Gatehouse"]
+}
+
+test "leaving a tower that's been worked on asks first" {
+  tab = open_tab("/")
+  tab.click("Mirror Teal")
+  tab.click("All towers")
+  tab.click("Barley Twist")
+  expect tab.is_visible("Give up on The Gatehouse?")
+  tab.click("Keep working")
+  expect figures(tab) == ["3 floors", "1 move"]
+  tab.click("Barley Twist")
+  tab.click("Give up")
+  expect tower_name(tab) == ["Barley Twist"] and figures(tab) == ["5 floors", "0 moves"]
+  expect tab.is_disabled("Undo")
+}
+
+test "another tower can be chosen in the middle of an inspection" {
+  tab = open_tab("/")
+  solve_gatehouse(tab)
+  tab.click("Call the inspector")
+  tab.click("All towers")
+  tab.click("The Bobbin")
+  expect figures(tab) == ["4 floors", "0 moves"] and tab.is_visible("Call the inspector")
+}
+
+test "after the last tower, the street opens" {
+  tab = open_tab("/")
+  tab.click("All towers")
+  tab.click("Escher's Folly")
+  for _ in 0..6 { tab.click("Hint") }
+  inspect(tab)
+  tab.click("Next tower")
+  expect tab.texts(css(".lot:has(.lit) .name")) == ["12. Escher's Folly"]
+}
+
+test "a surprise tower has the height that was asked for" {
+  tab = open_tab("/")
+  tab.click("All towers")
+  tab.click("8 floors")
+  expect tower_name(tab) == ["The Surprise"] and figures(tab) == ["8 floors", "0 moves"]
+}
