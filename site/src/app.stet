@@ -1,5 +1,4 @@
 import widgets/dialog
-import widgets/toasts
 import widgets/tooltips
 import ./inspection
 import ./views/desk { Desk }
@@ -16,7 +15,6 @@ view Page() {
     if inspection.has_report { <Report/> }
     if picker.is_open { <picker.Picker/> }
     <dialog.ConfirmDialog/>
-    <toasts.ToastList/>
     <tooltips.Tooltips/>
   </main>
 }

@@ -1,7 +1,6 @@
 // The game that's being played, and what follows from it.
 import storage
 import extra/undo
-import widgets/toasts
 import ./game { Game }
 import ./inspection
 import ./names { floor_name }
@@ -18,6 +17,9 @@ pub var history = undo.History<Tower>.new()
 
 // The id of the tenant whose route is shown.
 pub var traced: Size? = none
+
+// What the last hint said. It lasts until the game next changes.
+pub var advice: Text? = none
 
 pub live progress = @saved.value
 pub live game = @progress.game
@@ -40,6 +42,7 @@ fn change_game<R>(change: fn(edit Game) -> R) -> R {
   result = change(edit next.game)
   next.take_note()
   @saved.set(next)
+  @advice = none
   result
 }
 
@@ -47,6 +50,7 @@ fn change_game<R>(change: fn(edit Game) -> R) -> R {
 fn forget_session() {
   @history.clear()
   @traced = none
+  @advice = none
   inspection.close()
 }
 
@@ -105,13 +109,13 @@ pub fn take_hint() {
   if not @can_move { return }
   before = copy @tower
   level = change_game((edit it) => it.take_hint()) else {
-    toasts.show("Everyone can get out already. Call the inspector!")
+    @advice = "Everyone can get out already. Call the inspector!"
     return
   }
 
   @history.record(before)
   (placed, below) = (@tower.stack[level], @tower.stack[level - 1])
-  toasts.show("{floor_name(placed.id)} goes above {floor_name(below.id)}, this way round.")
+  @advice = "{floor_name(placed.id)} goes above {floor_name(below.id)}, this way round."
 }
 
 pub fn call_inspector() {

@@ -16,3 +16,4 @@ h2 { margin: 0; font: 600 1.5rem / 1.2 var(--font-heading) }
 .call button { height: 2.9rem; font-size: 1.05rem; font-weight: 600 }
 .call small { color: var(--faint) }
 nav { display: flex; justify-content: center; gap: 0.25rem }
+.call .advice { font-weight: 600; color: var(--lamp) }

@@ -79,7 +79,9 @@ view MainButton() {
       <Icon name={icon_for(@step)}/>
       {@step.label}
     </button>
-    <small>{@step.note}</small>
+    <small role="status" class.advice={state.advice is not none}>
+      {state.advice else @step.note}
+    </small>
   </div>
 }
 

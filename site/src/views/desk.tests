@@ -14,6 +14,7 @@ test "each hint puts one floor right and says which, until there's nothing to pu
   expect tab.is_visible("Everyone can get out already. Call the inspector!")
   expect figures(tab) == ["3 floors", "2 moves"]
   tab.click("Undo")
+  expect not tab.is_visible("Everyone can get out already. Call the inspector!")
   expect stranded_names(tab).size == 4
 }
 
