@@ -13,6 +13,7 @@ pub type Game {
   pub readonly moves: Size = 0,
   pub readonly hints: Size = 0,
   pub readonly failures: Size = 0,
+  has_seen_stranded: Bool = false,
   pub readonly is_passed: Bool = false,
 }
   // Only a tower that everyone can leave has a certificate.
@@ -70,4 +71,26 @@ pub fn Game.inspect(edit self, seed: Int) {
 
   @failures += 1
   extension.extend(edit @puzzle, seed)
+}
+
+// Each of these earns a star on the certificate.
+pub table Merit | label: Str {
+  first_time    | "Passed at the first call"
+  unaided       | "Took no hints"
+  by_eye        | "Solved by eye"
+}
+
+pub fn Game.has(self, merit: Merit) -> Bool {
+  match merit {
+    :first_time => @failures == 0
+    :unaided => @hints == 0
+    :by_eye => not @has_seen_stranded
+  }
+}
+
+pub fn Game.stars(self) -> Size { Merit.all.count(merit => @has(merit)) }
+
+// Seeing who's stranded gives nothing away before the first move, or after the pass.
+pub fn Game.note_stranded_shown(edit self) {
+  if @moves > 0 and not @is_passed { @has_seen_stranded = true }
 }

@@ -27,24 +27,31 @@ pub live tower = inspection.visit?.tower else @game.puzzle.tower
 pub live can_move = inspection.visit is none and not @game.is_passed
 pub live can_undo = @can_move and @history.can_undo()
 pub live can_redo = @can_move and @history.can_redo()
+pub live reveals_stranded = @progress.shows_stranded or not @can_move
 pub live floors = @tower.floors()
 pub live exits = routes_to(@floors, door)
 pub live everyone = residents.residents(@floors)
 pub live stranded = residents.stranded(@floors)
 
 pub live traced_route = @everyone
-  .first_where(person => person.id == @traced)
+  .first_where(person => person.id == @traced and @reveals_stranded)
   .map(person => residents.walk(@floors, person.home))
 
-// Every change to the game goes through here, and is saved at once.
+fn save(take next: Progress) {
+  next.take_note()
+  @saved.set(next)
+}
+
+// Every change to the game goes through here.
 fn change_game<R>(change: fn(edit Game) -> R) -> R {
   var next = copy @progress
   result = change(edit next.game)
-  next.take_note()
-  @saved.set(next)
+  save(next)
   @advice = none
   result
 }
+
+pub fn show_stranded(shows_stranded: Bool) { save(Progress { ..@progress, shows_stranded }) }
 
 // Drops what belonged to the game before, when another takes its place.
 fn forget_session() {

@@ -17,7 +17,8 @@ pub view Floor(level: Size, plan: Plan, pose: Pose) {
   var drawn_pose = pose
   var swing = Swing {}
 
-  live lit = all_cells.filter(cell => state.exits.has(Spot { level, cell }))
+  live lit =
+    all_cells.filter(cell => state.reveals_stranded and state.exits.has(Spot { level, cell }))
   live at_home = state.everyone.filter(it => it.home.level == level and inspection.visit is none)
 
   task follow_pose {
@@ -46,7 +47,7 @@ pub view Floor(level: Size, plan: Plan, pose: Pose) {
         id={person.id}
         floor_id={state.floor_id_of(person)}
         at={place(person.home.cell, @swing)}
-        is_stranded={state.stranded.has(person)}
+        is_stranded={state.reveals_stranded and state.stranded.has(person)}
       />
     }
     if level == 0 { <Door/> }

@@ -6,6 +6,7 @@ import ../game { Game }
 import ../inspection
 import ../state
 import ./elevation { Elevation }
+import ./stars { Stars }
 
 pub var is_open = false
 
@@ -58,7 +59,7 @@ pub view Picker() {
 
 view Lot(number: Number) {
   commission = commissions[number]
-  is_passed = state.progress.passed.has(number)
+  best = state.progress.best_stars(number)
 
   <button
     class="plain lot"
@@ -66,7 +67,8 @@ view Lot(number: Number) {
     aria-current={state.game.number == number}
     on.click={await start(Game(number))}
   >
-    <Elevation floors={commission.brief.height} variety={number} is_lit={is_passed}/>
+    <Elevation floors={commission.brief.height} variety={number} is_lit={best is not none}/>
     <span class="name">"{number + 1}. {commission.name}"</span>
+    if best is some(stars) { <Stars count={stars}/> }
   </button>
 }

@@ -10,6 +10,10 @@ p { margin: 0.6rem 0; line-height: 1.45; color: inherit }
 .passed { color: #0f7d57 }
 .failed { color: #c22a47 }
 
+ul { width: fit-content; margin: 1rem auto 0; padding: 0; list-style: none }
+li { display: flex; align-items: center; gap: 0.5rem; margin: 0.3rem 0 }
+.missed { color: #6f6683 }
+
 footer { display: flex; justify-content: center; gap: 0.5rem; margin-top: 1.2rem }
 footer button { background: #2b244018; color: #2b2440; outline-color: #2b2440 }
 footer .primary { background: #2b2440; color: #fbf3df }

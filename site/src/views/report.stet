@@ -1,9 +1,11 @@
 // What the inspector hands over when the walk is done.
 import widgets/dialog
+import ../game { Merit }
 import ../inspection
 import ../names { floor_name, tenant_name }
 import ../state
 import ./picker
+import ./stars { Star }
 
 pub view Report() {
   <dialog.Dialog class="report" aria-label="The inspector's report" on.close={inspection.close()}>
@@ -14,7 +16,16 @@ pub view Report() {
 
 view Certificate() {
   <h2 class="stamp passed">"Passed"</h2>
+  <p class="names">{state.game.name()}</p>
   <p>"All {state.everyone.size} tenants reached the street."</p>
+  <ul>
+    for merit in Merit.all {
+      <li class.missed={not state.game.has(merit)}>
+        <Star is_earned={state.game.has(merit)}/>
+        if state.game.has(merit) { {merit.label} } else { <s>{merit.label}</s> }
+      </li>
+    }
+  </ul>
   <footer>
     <button on.click={inspection.close()}>"Admire it"</button>
     <button class="primary" autofocus on.click={picker.go_on()}>"Next tower"</button>

@@ -15,3 +15,7 @@ li { margin: 0 }
 li button { padding: 0.2rem 0.65rem; border-radius: 1rem; background: #ffffff12; color: var(--paint) }
 li button:hover { background: #ffffff2b }
 li button[aria-pressed="true"] { background: var(--paint); color: #15122e }
+
+.aside { line-height: 1.45; color: var(--faint) }
+.roll .by-eye { margin-top: 0.3rem }
+.roll small { margin-top: -0.35rem; font-size: 0.8rem; line-height: 1.35; color: var(--faint) }

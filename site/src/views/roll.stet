@@ -5,22 +5,43 @@ import ../state
 import ./trace { TracedSentence }
 
 pub view Roll() {
+  <section class="roll" aria-label="Tenants">
+    if state.reveals_stranded {
+      <Lists/>
+    } else {
+      <p class="tally"><strong>"? of {state.everyone.size}"</strong>" can reach the street"</p>
+      <p class="aside">
+        "You're working by eye. Follow the stairs yourself, and call the inspector when you're sure."
+      </p>
+    }
+    <label class="by-eye">
+      <input
+        type="checkbox"
+        role="switch"
+        checked={not state.progress.shows_stranded}
+        on.change={state.show_stranded(not checked)}
+      />
+      "Solve by eye"
+    </label>
+    <small>"Hides who's stranded. Keep it on from the first move for a star."</small>
+  </section>
+}
+
+view Lists() {
   live free = state.everyone.filter(person => not state.stranded.has(person))
 
-  <section class="roll" aria-label="Tenants">
-    <p class="tally" role="status">
-      <strong>"{@free.size} of {state.everyone.size}"</strong>
-      " can reach the street"
-    </p>
-    <div class="meter">
-      <div style.width="{100 * @free.size / max(state.everyone.size, 1)}%"></div>
-    </div>
-    <h2 class="stranded-title">"Stranded"</h2>
-    <People people={state.stranded} class="stranded" if_none="Nobody. Call the inspector!"/>
-    <h2>"Can get out"</h2>
-    <People people={@free} class="free" if_none="Nobody yet."/>
-    <TracedSentence/>
-  </section>
+  <p class="tally" role="status">
+    <strong>"{@free.size} of {state.everyone.size}"</strong>
+    " can reach the street"
+  </p>
+  <div class="meter">
+    <div style.width="{100 * @free.size / max(state.everyone.size, 1)}%"></div>
+  </div>
+  <h2 class="stranded-title">"Stranded"</h2>
+  <People people={state.stranded} class="stranded" if_none="Nobody. Call the inspector!"/>
+  <h2>"Can get out"</h2>
+  <People people={@free} class="free" if_none="Nobody yet."/>
+  <TracedSentence/>
 }
 
 view People(people: [Resident], if_none: Str, ...ul) {

@@ -1,0 +1,59 @@
+import test_tabs { BrowserTab, css, open_tab }
+import ./player { inspect, solve_gatehouse, stranded_names }
+
+with test_tabs
+
+fn merits(tab: BrowserTab) -> List<Text> { tab.texts(css(".report li:has(.earned)")) }
+
+test "working by eye hides every sign of who's stranded, until the inspector comes" {
+  tab = open_tab("/")
+  tab.click("Bo")
+  giveaways = css(".room.lit, .window.lit, .worry, .trace, .roll li, .meter")
+  expect tab.count(giveaways) > 0
+  tab.click("Solve by eye")
+  expect tab.count(giveaways) == 0
+  tab.click("Call the inspector")
+  expect stranded_names(tab) == ["Ada", "Cleo", "Dev", "Esme"]
+  tab.click("Skip to the verdict")
+  tab.click("Back to work")
+  expect tab.count(giveaways) == 0
+}
+
+test "a pass by eye, at the first call and with no hints has three stars, which are never lost" {
+  tab = open_tab("/")
+  tab.click("Solve by eye")
+  solve_gatehouse(tab)
+  inspect(tab)
+  expect merits(tab) == ["Passed at the first call", "Took no hints", "Solved by eye"]
+
+  tab.click("Admire it")
+  tab.click("All towers")
+  tab.click("The Gatehouse")
+  for _ in 0..2 { tab.click("Hint") }
+  inspect(tab)
+  expect merits(tab) == ["Passed at the first call", "Solved by eye"]
+  tab.click("Admire it")
+  tab.click("All towers")
+  expect tab.count(css(".lot .earned")) == 3
+}
+
+test "one look at the list after the first move costs the star" {
+  tab = open_tab("/")
+  tab.click("Solve by eye")
+  solve_gatehouse(tab)
+  for _ in 0..2 { tab.click("Solve by eye") }
+  inspect(tab)
+  expect merits(tab) == ["Passed at the first call", "Took no hints"]
+}
+
+test "a pass with no stars still lights the tower" {
+  tab = open_tab("/")
+  inspect(tab)
+  tab.click("Back to work")
+  for _ in 0..3 { tab.click("Hint") }
+  inspect(tab)
+  expect tab.is_visible("Passed") and merits(tab).is_empty()
+  tab.click("Admire it")
+  tab.click("All towers")
+  expect tab.count(css(".lot .lit")) == 1 and tab.count(css(".lot .earned")) == 0
+}
