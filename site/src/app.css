@@ -10,3 +10,4 @@
 
 .left, .right { position: sticky; top: 0; padding-block: 1.75rem }
 .site { container-type: inline-size; align-self: end }
+.right { display: flex; flex-direction: column; justify-content: space-between; gap: 1rem; height: 100dvh; overflow-y: auto; scrollbar-width: thin }

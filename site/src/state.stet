@@ -5,15 +5,18 @@ import ./game { Game }
 import ./inspection
 import ./names { floor_name }
 import ./progress { Progress }
-import ./rules/grid { Pose }
+import ./rules/grid { Cell, Pose }
 import ./rules/residents { Resident }
-import ./rules/routes { door, routes_to }
+import ./rules/routes { Spot, door, routes_to }
 import ./rules/tower { Tower }
 
 live saved =
   storage.slot("progress", Progress { game: Game(0) }, on.outside_change: forget_session())
 
 pub var history = undo.History<Tower>.new()
+
+// The id of the floor that the player last touched.
+var chosen: Size? = none
 
 // The id of the tenant whose route is shown.
 pub var traced: Size? = none
@@ -29,7 +32,8 @@ pub live can_undo = @can_move and @history.can_undo()
 pub live can_redo = @can_move and @history.can_redo()
 pub live reveals_stranded = @progress.shows_stranded or not @can_move
 pub live floors = @tower.floors()
-pub live exits = routes_to(@floors, door)
+pub live chosen_level = @tower.level_of(@chosen else @tower.stack[1].id) else 1
+live exits = routes_to(@floors, door)
 pub live everyone = residents.residents(@floors)
 pub live stranded = residents.stranded(@floors)
 
@@ -56,6 +60,7 @@ pub fn show_stranded(shows_stranded: Bool) { save(Progress { ..@progress, shows_
 // Drops what belonged to the game before, when another takes its place.
 fn forget_session() {
   @history.clear()
+  @chosen = none
   @traced = none
   @advice = none
   inspection.close()
@@ -66,8 +71,15 @@ pub fn start(new_game: Game) {
   change_game((edit it) => it = new_game)
 }
 
+pub fn choose(id: Size) { @chosen = id }
+
 pub fn toggle_trace(id: Size) {
   @traced = if @traced == id { none } else { id }
+}
+
+// The lights are on wherever there's a way out.
+pub fn is_lit(level: Int, cell: Cell) -> Bool {
+  @reveals_stranded and @exits.has(Spot { level, cell })
 }
 
 pub fn floor_id_of(person: Resident) -> Size { @tower.stack[person.home.level].id }
@@ -76,7 +88,7 @@ pub fn twist(id: Size, change: Pose) {
   level = movable_level(id) else return
   var next = copy @tower
   next.twist(level, change)
-  play(next)
+  play(next, id)
 }
 
 pub fn restack(id: Size, to: Int) {
@@ -84,7 +96,7 @@ pub fn restack(id: Size, to: Int) {
   if to == level or not @tower.is_movable(to) { return }
   var next = copy @tower
   next.restack(level, to)
-  play(next)
+  play(next, id)
 }
 
 // Moves a floor up by some levels, or down if the number is negative.
@@ -97,7 +109,8 @@ fn movable_level(id: Size) -> Size? {
   if @can_move and @tower.is_movable(level) { level } else { none }
 }
 
-fn play(next: Tower) {
+fn play(next: Tower, moved_id: Size) {
+  choose(moved_id)
   @history.record(@tower)
   change_game((edit it) => it.rearrange(next))
 }
@@ -122,6 +135,7 @@ pub fn take_hint() {
 
   @history.record(before)
   (placed, below) = (@tower.stack[level], @tower.stack[level - 1])
+  choose(placed.id)
   @advice = "{floor_name(placed.id)} goes above {floor_name(below.id)}, this way round."
 }
 

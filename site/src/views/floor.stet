@@ -6,7 +6,7 @@ import ../picture/swing { Swing }
 import ../picture/walls { Wall, corners_of, faces_of, wall_height, walls_of }
 import ../rules/grid { Cell, Pose, all_cells }
 import ../rules/plan { Plan }
-import ../rules/routes { Spot, connects }
+import ../rules/routes { connects }
 import ../state
 import ./figure { Figure }
 import ./street { Door, Pavement }
@@ -17,8 +17,7 @@ pub view Floor(level: Size, plan: Plan, pose: Pose) {
   var drawn_pose = pose
   var swing = Swing {}
 
-  live lit =
-    all_cells.filter(cell => state.reveals_stranded and state.exits.has(Spot { level, cell }))
+  live lit = all_cells.filter(cell => state.is_lit(level, cell))
   live at_home = state.everyone.filter(it => it.home.level == level and inspection.visit is none)
 
   task follow_pose {

@@ -5,7 +5,7 @@
   --twists-width: 3.5rem;
   --picture-shape: calc(410 / 196);
   --storey: min(
-    clamp(116px, (100dvh - 24px) / (var(--floors) + 0.65), 240px),
+    clamp(136px, (100dvh - 24px) / (var(--floors) + 0.65), 240px),
     (100cqw - var(--tag-width) - var(--twists-width)) / var(--picture-shape)
   );
   width: fit-content;
@@ -16,10 +16,13 @@
 .storey { position: relative; display: flex; align-items: center; height: var(--storey) }
 .picture { flex: none; width: calc(var(--storey) * var(--picture-shape)); height: 100%; overflow: visible }
 
+.picture > :global(*) { pointer-events: none }
+
 .tag, .twists { display: flex; flex-direction: column; align-items: center; gap: 2px }
 .tag { width: var(--tag-width) }
 .twists { width: var(--twists-width); align-items: end }
-h2 { margin: 0; font: 600 1.05rem / 2rem var(--font-heading); color: var(--paint); white-space: nowrap }
+h2 { margin: 0; font: 600 1.05rem / 1.7rem var(--font-heading); color: var(--paint); white-space: nowrap; padding-inline: 0.55rem; border-radius: 1rem }
+.chosen h2 { background: var(--paint); color: #15122e }
 
 button { color: var(--paint); border-radius: 50%; position: relative }
 button:disabled { opacity: 0.2 }
@@ -28,7 +31,7 @@ button:hover:enabled { background: var(--paint); color: #15122e }
 
 .tower :global(.sortable) { display: block; margin: 0; padding: 0 }
 .tower :global(.sortable-row) { position: relative; display: block; padding: 0; border: 0; background: none; box-shadow: none; cursor: grab }
-.tower :global(.sortable-handle) { position: absolute; z-index: 1; left: -0.25rem; top: 50%; translate: 0 -50%; margin: 0 }
+.tower :global(.sortable-handle) { position: absolute; z-index: 1; left: -0.75rem; top: 50%; translate: 0 -50%; margin: 0 }
 
 @media (max-width: 560px) {
   .tower { --tag-width: 2.25rem; --twists-width: 2.5rem }
@@ -40,4 +43,4 @@ button:hover:enabled { background: var(--paint); color: #15122e }
 /* While a floor is in the air, no stair can say where it ends. */
 .tower:has(:global(.lifted)) :global(:is(.reach, .trace)) { display: none }
 .locked button, .locked :global(.sortable-handle) { visibility: hidden }
-.locked { pointer-events: none }
+.locked :global(.sortable) { pointer-events: none }

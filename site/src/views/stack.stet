@@ -39,7 +39,11 @@ view Storey(id: Size) {
   level = state.tower.level_of(id) else return
   name = floor_name(id)
 
-  <div class="storey paint-{floor_paint(id)}">
+  <div
+    class="storey paint-{floor_paint(id)}"
+    class.chosen={level == state.chosen_level}
+    on.click={state.choose(id)}
+  >
     <div class="tag">
       if level > 0 {
         <Tool

@@ -1,0 +1,111 @@
+// The chosen floor from straight above, with what meets it from the floors on either side.
+import ../names { floor_name, floor_paint, tenant_name }
+import ../picture/camera { Ground, Point, line, middle_of, polygon }
+import ../picture/walls { corners_of, walls_of }
+import ../rules/grid { Cell, all_cells }
+import ../rules/routes { connects, door }
+import ../state
+
+const cell_width = 40.0
+
+table Symbol | label: Str {
+  stair      | "Stair"
+  opening    | "Opening"
+  dead_end   | "Blocked stair below"
+  overhead   | "Opening above"
+}
+
+fn flat(ground: Ground) -> Point { Point { x: ground.x * cell_width, y: ground.y * cell_width } }
+
+pub view Blueprint() {
+  level = state.chosen_level
+  id = state.tower.stack[level].id
+
+  <figure class="blueprint paint-{floor_paint(id)}">
+    <figcaption><strong>{floor_name(id)}</strong>" from above"</figcaption>
+    <svg
+      class="plan"
+      viewBox="-104 -104 208 208"
+      role="img"
+      aria-label="The plan of {floor_name(id)}"
+    >
+      <Outline level={level}/>
+      <Marks level={level}/>
+    </svg>
+    <ul class="legend">
+      for symbol in Symbol.all {
+        <li>
+          <svg viewBox="-19 -19 38 38" aria-hidden="true"><Glyph symbol={symbol}/></svg>
+          {symbol.label}
+        </li>
+      }
+    </ul>
+  </figure>
+}
+
+view Outline(level: Size) {
+  plan = state.floors[level]
+
+  for cell in all_cells key cell.index() {
+    <path
+      class="cell"
+      class.lit={state.is_lit(level, cell)}
+      d={polygon(corners_of(cell).map(flat))}
+    />
+  }
+  <path
+    class="walls"
+    d={walls_of(plan).map(wall => line([flat(wall.from), flat(wall.to)])).join("")}
+  />
+  if level == door.level {
+    step = middle_of(door.cell)
+    <path class="door" d={line([flat(step.plus(-0.4, 0.5)), flat(step.plus(0.4, 0.5))])}/>
+  }
+  for tenant in plan.tenants key tenant.id {
+    at = flat(middle_of(tenant.home))
+    <text x={at.x} y={at.y + 4.0}>{tenant_name(tenant.id)}</text>
+  }
+}
+
+view Marks(level: Size) {
+  floors = state.floors
+
+  for cell in floors[level].openings key cell.index() {
+    <Mark cell={cell} symbol={:opening} is_joined={connects(floors, level - 1, cell)}/>
+  }
+  for cell in floors[level].stairs key cell.index() {
+    <Mark cell={cell} symbol={:stair} is_joined={connects(floors, level, cell)}/>
+  }
+  if floors.get(level + 1) is some(above) {
+    for cell in above.openings key cell.index() {
+      if not connects(floors, level, cell) { <Mark cell={cell} symbol={:overhead}/> }
+    }
+  }
+  if floors.get(level - 1) is some(below) {
+    for cell in below.stairs key cell.index() {
+      if not connects(floors, level - 1, cell) { <Mark cell={cell} symbol={:dead_end}/> }
+    }
+  }
+}
+
+view Mark(cell: Cell, symbol: Symbol, is_joined: Bool = false) {
+  <g
+    class="mark-{symbol.name}"
+    class.joined={is_joined}
+    transform="translate({flat(middle_of(cell)).text()})"
+  >
+    <Glyph symbol={symbol}/>
+  </g>
+}
+
+view Glyph(symbol: Symbol) {
+  match symbol {
+    :stair => {
+      <circle class="wheel" r="12"/>
+      <path class="spokes" d="M-12 0H12M0-12V12M-8.5-8.5l17 17M-8.5 8.5l17-17"/>
+    }
+    :opening => <circle class="hole" r="12"/>
+    :dead_end => <path class="cross" d="M-8-8L8 8M-8 8L8-8"/>
+    :overhead => <circle class="ghost" r="16"/>
+  }
+}

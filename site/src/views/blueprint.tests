@@ -1,0 +1,37 @@
+import test_tabs { BrowserTab, css, open_tab, role }
+
+with test_tabs
+
+// The cells that have such a mark, in reading order, as "x,y".
+fn marked(tab: BrowserTab, selector: Str) -> List<Text> {
+  all_cells
+    .filter(
+      cell => tab.count(
+        css("{selector}[transform='translate({cell.x * 40 - 80}.0 {cell.y * 40 - 80}.0)']")
+      ) > 0
+    )
+    .map(cell => "{cell.x},{cell.y}")
+}
+
+test "the plan starts at the first floor, and shows the openings of the one above" {
+  tab = open_tab("/")
+  expect tab.texts(css("figcaption")) == ["Coral from above"]
+  expect marked(tab, ".mark-opening") == ["1,0", "1,3", "3,4"]
+  expect marked(tab, ".joined") == ["1,0", "1,3"]
+  expect marked(tab, ".mark-stair") == ["3,0", "4,1"]
+  expect marked(tab, ".mark-overhead") == ["1,0", "1,3"]
+  expect marked(tab, ".mark-dead_end").is_empty()
+  expect tab.count(css(".cell.lit")) == 12
+}
+
+test "the plan follows the floor that was last touched" {
+  tab = open_tab("/")
+  tab.click(role(:img, "Lobby floor"))
+  expect tab.texts(css("figcaption")) == ["Lobby from above"] and tab.count(css(".cell.lit")) == 10
+
+  tab.click("Turn Teal clockwise")
+  expect tab.texts(css("figcaption")) == ["Teal from above"]
+  expect marked(tab, ".mark-opening") == ["1,1", "4,1"]
+  expect marked(tab, ".mark-opening.joined") == ["4,1"]
+  expect marked(tab, ".mark-dead_end") == ["3,0"]
+}
