@@ -1,20 +1,28 @@
 import widgets/dialog
+import widgets/shortcuts
 import widgets/tooltips
 import ./inspection
 import ./views/blueprint { Blueprint }
 import ./views/desk { Desk }
+import ./views/help
 import ./views/picker
 import ./views/report { Report }
 import ./views/roll { Roll }
 import ./views/stack { Stack }
 
 view Page() {
-  <main class="game dark">
+  var listener = shortcuts.Listener()
+
+  <main
+    class="game dark"
+    on.keydown={if @listener.press(event, help.commands) is some(action) { help.run(action) }}
+  >
     <div class="left"><Desk/></div>
     <div class="site"><Stack/></div>
     <div class="right"><Roll/><Blueprint/></div>
     if inspection.has_report { <Report/> }
     if picker.is_open { <picker.Picker/> }
+    if help.is_open { <help.Help/> }
     <dialog.ConfirmDialog/>
     <tooltips.Tooltips/>
   </main>

@@ -32,7 +32,8 @@ pub live can_undo = @can_move and @history.can_undo()
 pub live can_redo = @can_move and @history.can_redo()
 pub live reveals_stranded = @progress.shows_stranded or not @can_move
 pub live floors = @tower.floors()
-pub live chosen_level = @tower.level_of(@chosen else @tower.stack[1].id) else 1
+pub live chosen_level = @tower.stack.find_where(placed => placed.id == @chosen) else 1
+pub live chosen_id = @tower.stack[@chosen_level].id
 live exits = routes_to(@floors, door)
 pub live everyone = residents.residents(@floors)
 pub live stranded = residents.stranded(@floors)
@@ -72,6 +73,14 @@ pub fn start(new_game: Game) {
 }
 
 pub fn choose(id: Size) { @chosen = id }
+
+// A tall tower doesn't fit in the window.
+pub action scroll_to_floor(id: Size) {
+  restart if running
+
+  await next_draw()
+  Window.scroll_into_view("floor-{id}")
+}
 
 pub fn toggle_trace(id: Size) {
   @traced = if @traced == id { none } else { id }

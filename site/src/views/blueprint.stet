@@ -19,7 +19,7 @@ fn flat(ground: Ground) -> Point { Point { x: ground.x * cell_width, y: ground.y
 
 pub view Blueprint() {
   level = state.chosen_level
-  id = state.tower.stack[level].id
+  id = state.chosen_id
 
   <figure class="blueprint paint-{floor_paint(id)}">
     <figcaption><strong>{floor_name(id)}</strong>" from above"</figcaption>

@@ -2,6 +2,7 @@
 import icons { Icon }
 import ../inspection
 import ../state
+import ./help
 import ./picker
 
 pub view Desk() {
@@ -43,6 +44,9 @@ pub view Desk() {
     <nav>
       <button class="ghost" on.click={picker.open()}>
         <Icon name={icons.building_2}/>"All towers"
+      </button>
+      <button class="ghost" on.click={help.open()}>
+        <Icon name={icons.circle_question_mark}/>"How to play"
       </button>
     </nav>
   </header>

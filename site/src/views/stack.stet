@@ -41,6 +41,7 @@ view Storey(id: Size) {
 
   <div
     class="storey paint-{floor_paint(id)}"
+    id="floor-{id}"
     class.chosen={level == state.chosen_level}
     on.click={state.choose(id)}
   >

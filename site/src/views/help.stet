@@ -1,0 +1,78 @@
+// The keys, and the sheet that explains them along with the rules.
+import widgets/dialog
+import widgets/shortcuts { Command }
+import ../rules/grid
+import ../state
+
+pub var is_open = false
+
+pub fn open() { @is_open = true }
+
+pub type Action =
+  | above
+  | below
+  | raise
+  | lower
+  | turn_left
+  | turn_right
+  | mirror
+  | undo
+  | redo
+  | help
+
+pub const commands: List<Command<Action>> = [
+  Command { id: :above, label: "Choose the floor above", keys: "up" },
+  Command { id: :below, label: "Choose the floor below", keys: "down" },
+  Command { id: :raise, label: "Move it up", keys: "shift+up" },
+  Command { id: :lower, label: "Move it down", keys: "shift+down" },
+  Command { id: :turn_left, label: "Turn it counterclockwise", keys: "left" },
+  Command { id: :turn_right, label: "Turn it clockwise", keys: "right" },
+  Command { id: :mirror, label: "Mirror it", keys: "m" },
+  Command { id: :undo, label: "Undo", keys: "mod+z" },
+  Command { id: :redo, label: "Redo", keys: "mod+shift+z" },
+  Command { id: :help, label: "Show this sheet", keys: "?" },
+]
+
+pub fn run(action: Action) {
+  match action {
+    :above => choose_level(state.chosen_level + 1)
+    :below => choose_level(state.chosen_level - 1)
+    :raise => state.raise(state.chosen_id, 1)
+    :lower => state.raise(state.chosen_id, -1)
+    :turn_left => state.twist(state.chosen_id, grid.counterclockwise)
+    :turn_right => state.twist(state.chosen_id, grid.clockwise)
+    :mirror => state.twist(state.chosen_id, grid.mirrored)
+    :undo => state.undo_move()
+    :redo => state.redo_move()
+    :help => open()
+  }
+
+  if action is :above | :below | :raise | :lower { state.scroll_to_floor(state.chosen_id) }
+}
+
+fn choose_level(level: Int) {
+  if state.tower.stack.get(level) is some(placed) { state.choose(placed.id) }
+}
+
+pub view Help() {
+  <dialog.Dialog class="help" aria-label="How to play" on.close={@is_open = false}>
+    <h2 tabindex="-1" autofocus>"How to play"</h2>
+    <ul>
+      <li>
+        "Turn and mirror a floor with the buttons on its right. Drag it, or use the arrows by its name, to restack it. The lobby stays put."
+      </li>
+      <li>
+        "A stair connects only to an opening in exactly the same cell of the next floor. Then it turns green, and can be walked both ways. A red cross shows where one hits the ceiling."
+      </li>
+      <li>
+        "Nobody can walk through a wall. Ada, behind the lobby, always has to climb at least two flights and come down on the other side."
+      </li>
+      <li>"Some stairs and openings lead nowhere, even in the solution."</li>
+      <li>
+        "Call the inspector when everyone can get out. If anyone can't, you get one more floor."
+      </li>
+    </ul>
+    <shortcuts.Sheet commands={commands}/>
+    <footer><button class="primary" on.click={@is_open = false}>"Got it"</button></footer>
+  </dialog.Dialog>
+}

@@ -1,0 +1,39 @@
+import test_tabs { css, open_tab }
+import ../player { figures, floor_order, stranded_names }
+
+with test_tabs
+
+test "the first tower can be solved with the keys alone" {
+  tab = open_tab("/")
+  for key in ["shift+up", "m", "left"] { tab.press(key) }
+  expect floor_order(tab) == ["Coral", "Teal", "Lobby"] and stranded_names(tab).is_empty()
+  tab.press("right")
+  expect not stranded_names(tab).is_empty()
+  tab.press("control+z")
+  expect stranded_names(tab).is_empty()
+}
+
+test "the keys stop at the top floor, and can't move the lobby" {
+  tab = open_tab("/")
+  for key in ["up", "up", "shift+up"] { tab.press(key) }
+  expect tab.texts(css(".chosen h2")) == ["Teal"]
+  for key in ["down", "shift+down", "down", "down", "m", "right", "shift+up"] { tab.press(key) }
+  expect tab.texts(css(".chosen h2")) == ["Lobby"] and figures(tab) == ["3 floors", "0 moves"]
+}
+
+test "the keys move nothing during an inspection, or behind the help sheet" {
+  tab = open_tab("/")
+  tab.press("?")
+  tab.press("m")
+  tab.click("Got it")
+  tab.click("Call the inspector")
+  for key in ["m", "shift+up"] { tab.press(key) }
+  expect figures(tab) == ["3 floors", "0 moves"]
+}
+
+test "while a floor is held by its handle, the arrows only carry it" {
+  tab = open_tab("/")
+  tab.press_in("Move Teal", "space")
+  for key in ["down", "left", "space"] { tab.press(key) }
+  expect floor_order(tab) == ["Coral", "Teal", "Lobby"] and figures(tab) == ["3 floors", "1 move"]
+}
