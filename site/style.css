@@ -13,12 +13,18 @@
   --font-heading: "Iowan Old Style", "Palatino Linotype", Palatino, Georgia, serif;
 }
 
+html { background: #14153a; color-scheme: dark; scroll-padding-block: 2rem 4rem }
+
+@media (width < 1000px) { html { scroll-padding-bottom: 11rem } }
+@media (prefers-reduced-motion: no-preference) { html { scroll-behavior: smooth } }
+
 /* The look's own surfaces take the color of the night sky. */
 .dark {
   --background: #14153a;
   --card: #1d1e4a;
   --popover: #23245a;
   --secondary: #ffffff14;
+  --accent: #ffffff26;
   --border: var(--line);
 }
 

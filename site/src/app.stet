@@ -8,6 +8,7 @@ import ./views/help
 import ./views/picker
 import ./views/report { Report }
 import ./views/roll { Roll }
+import ./views/skyline { Skyline }
 import ./views/stack { Stack }
 
 view Page() {
@@ -17,6 +18,7 @@ view Page() {
     class="game dark"
     on.keydown={if @listener.press(event, help.commands) is some(action) { help.run(action) }}
   >
+    <Skyline/>
     <div class="left"><Desk/></div>
     <div class="site"><Stack/></div>
     <div class="right"><Roll/><Blueprint/></div>

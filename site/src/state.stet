@@ -31,6 +31,9 @@ pub live can_move = inspection.visit is none and not @game.is_passed
 pub live can_undo = @can_move and @history.can_undo()
 pub live can_redo = @can_move and @history.can_redo()
 pub live reveals_stranded = @progress.shows_stranded or not @can_move
+
+// During a visit, the tower on the screen is still the one that was inspected.
+pub live new_floor = @game.puzzle.tower.stack.get(@tower.height())?.id
 pub live floors = @tower.floors()
 pub live chosen_level = @tower.stack.find_where(placed => placed.id == @chosen) else 1
 pub live chosen_id = @tower.stack[@chosen_level].id
@@ -70,6 +73,7 @@ fn forget_session() {
 pub fn start(new_game: Game) {
   forget_session()
   change_game((edit it) => it = new_game)
+  scroll_to_floor(0)
 }
 
 pub fn choose(id: Size) { @chosen = id }
@@ -145,6 +149,7 @@ pub fn take_hint() {
   @history.record(before)
   (placed, below) = (@tower.stack[level], @tower.stack[level - 1])
   choose(placed.id)
+  scroll_to_floor(placed.id)
   @advice = "{floor_name(placed.id)} goes above {floor_name(below.id)}, this way round."
 }
 
@@ -154,7 +159,18 @@ pub fn call_inspector() {
   seed = Random.below(1_000_000_000)
   change_game((edit it) => it.inspect(seed))
   @traced = none
+  scroll_to_floor(0)
 
   // The earlier towers lack the new floor.
   @history.clear()
+}
+
+// Puts the inspector's report away, and turns to any floor that came with it.
+pub fn close_report() {
+  if @new_floor is some(id) {
+    choose(id)
+    scroll_to_floor(id)
+  }
+
+  inspection.close()
 }

@@ -25,31 +25,34 @@ pub view Desk() {
       <li>{state.tower.height().with_noun("floor", "floors")}</li>
       <li>{state.game.moves.with_noun("move", "moves")}</li>
     </ul>
-    <div class="tools">
-      <button disabled={not state.can_undo} on.click={state.undo_move()}>
-        <Icon name={icons.undo_2}/>"Undo"
-      </button>
-      <button disabled={not state.can_redo} on.click={state.redo_move()}>
-        <Icon name={icons.redo_2}/>"Redo"
-      </button>
-      <button
-        disabled={not state.can_move}
-        data-tip="Puts one floor right"
-        on.click={state.take_hint()}
-      >
-        <Icon name={icons.lightbulb}/>"Hint"
-      </button>
-    </div>
-    <MainButton/>
+    <div class="dock"><Tools/><MainButton/></div>
     <nav>
-      <button class="ghost" on.click={picker.open()}>
-        <Icon name={icons.building_2}/>"All towers"
+      <button class="ghost" aria-label="All towers" on.click={picker.open()}>
+        <Icon name={icons.building_2}/><span>"All towers"</span>
       </button>
-      <button class="ghost" on.click={help.open()}>
-        <Icon name={icons.circle_question_mark}/>"How to play"
+      <button class="ghost" aria-label="How to play" on.click={help.open()}>
+        <Icon name={icons.circle_question_mark}/><span>"How to play"</span>
       </button>
     </nav>
   </header>
+}
+
+view Tools() {
+  <div class="tools">
+    <button disabled={not state.can_undo} on.click={state.undo_move()}>
+      <Icon name={icons.undo_2}/>"Undo"
+    </button>
+    <button disabled={not state.can_redo} on.click={state.redo_move()}>
+      <Icon name={icons.redo_2}/>"Redo"
+    </button>
+    <button
+      disabled={not state.can_move}
+      data-tip="Puts one floor right"
+      on.click={state.take_hint()}
+    >
+      <Icon name={icons.lightbulb}/>"Hint"
+    </button>
+  </div>
 }
 
 table Step | label: Str            | note: Str {

@@ -65,7 +65,7 @@ pub view Help() {
         "A stair connects only to an opening in exactly the same cell of the next floor. Then it turns green, and can be walked both ways. A red cross shows where one hits the ceiling."
       </li>
       <li>
-        "Nobody can walk through a wall. Ada, behind the lobby, always has to climb at least two flights and come down on the other side."
+        "Nobody can walk through a wall. Ada, who lives off the lobby, always has to climb at least two flights and come down on the other side."
       </li>
       <li>"Some stairs and openings lead nowhere, even in the solution."</li>
       <li>

@@ -12,7 +12,7 @@ li { margin: 0 }
 
 footer { display: flex; flex-wrap: wrap; align-items: center; justify-content: center; gap: 0.5rem; margin-top: 1rem; color: var(--faint) }
 
-@media (max-width: 700px) {
+@media (width < 700px) {
   ol { grid-template-columns: repeat(3, minmax(0, 1fr)) }
   .lot > :global(svg) { width: 3.6rem }
   footer span { flex-basis: 100%; text-align: center }

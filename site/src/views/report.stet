@@ -1,14 +1,13 @@
 // What the inspector hands over when the walk is done.
 import widgets/dialog
 import ../game { Merit }
-import ../inspection
 import ../names { floor_name, tenant_name }
 import ../state
 import ./picker
 import ./stars { Star }
 
 pub view Report() {
-  <dialog.Dialog class="report" aria-label="The inspector's report" on.close={inspection.close()}>
+  <dialog.Dialog class="report" aria-label="The inspector's report" on.close={state.close_report()}>
     <p class="letterhead">"Office of the Inspector of Stairs"</p>
     if state.game.is_passed { <Certificate/> } else { <Notice/> }
   </dialog.Dialog>
@@ -27,7 +26,7 @@ view Certificate() {
     }
   </ul>
   <footer>
-    <button on.click={inspection.close()}>"Admire it"</button>
+    <button on.click={state.close_report()}>"Admire it"</button>
     <button class="primary" autofocus on.click={picker.go_on()}>"Next tower"</button>
   </footer>
 }
@@ -35,20 +34,17 @@ view Certificate() {
 view Notice() {
   stranded = state.stranded.map(person => person.id).sorted().map(tenant_name)
 
-  // The tower on the screen is still the one that was inspected.
-  new_floor = state.game.puzzle.tower.stack.get(state.tower.height())
-
   <h2 class="stamp failed">"Failed"</h2>
   <p>"{stranded.size.with_noun("tenant", "tenants")} couldn't reach the street:"</p>
   <p class="names">{stranded.join(", ")}</p>
   <p class="order">
-    if new_floor is some(placed) {
-      "By order, the tower gets one more floor, named {floor_name(placed.id)}. It's delivered to the top, but may belong lower down. There's still a way to get everyone out."
+    if state.new_floor is some(id) {
+      "By order, the tower gets one more floor, named {floor_name(id)}. It's delivered to the top, but may belong lower down. There's still a way to get everyone out."
     } else {
       "No new floor would leave the tower solvable, so you're let off with a warning."
     }
   </p>
   <footer>
-    <button class="primary" autofocus on.click={inspection.close()}>"Back to work"</button>
+    <button class="primary" autofocus on.click={state.close_report()}>"Back to work"</button>
   </footer>
 }

@@ -38,7 +38,11 @@ view Lists() {
     <div style.width="{100 * @free.size / max(state.everyone.size, 1)}%"></div>
   </div>
   <h2 class="stranded-title">"Stranded"</h2>
-  <People people={state.stranded} class="stranded" if_none="Nobody. Call the inspector!"/>
+  <People
+    people={state.stranded}
+    class="stranded"
+    if_none={if state.can_move { "Nobody. Call the inspector!" } else { "Nobody." }}
+  />
   <h2>"Can get out"</h2>
   <People people={@free} class="free" if_none="Nobody yet."/>
   <TracedSentence/>

@@ -3,9 +3,10 @@
 .tower {
   --tag-width: 6.5rem;
   --twists-width: 3.5rem;
+  --other-height: 1.5rem;
   --picture-shape: calc(410 / 196);
   --storey: min(
-    clamp(136px, (100dvh - 24px) / (var(--floors) + 0.65), 240px),
+    clamp(136px, (100dvh - var(--other-height)) / (var(--floors) + 0.65), 240px),
     (100cqw - var(--tag-width) - var(--twists-width)) / var(--picture-shape)
   );
   width: fit-content;
@@ -33,9 +34,12 @@ button:hover:enabled { background: var(--paint); color: #15122e }
 .tower :global(.sortable-row) { position: relative; display: block; padding: 0; border: 0; background: none; box-shadow: none; cursor: grab }
 .tower :global(.sortable-handle) { position: absolute; z-index: 1; left: -0.75rem; top: 50%; translate: 0 -50%; margin: 0 }
 
-@media (max-width: 560px) {
+@media (width < 1000px) { .tower { --other-height: 16rem } }
+
+@media (width < 560px) {
   .tower { --tag-width: 2.25rem; --twists-width: 2.5rem }
   .tag { gap: 2rem }
+  button { width: 2.3rem; min-width: 0; height: 2.3rem; min-height: 0 }
   h2 { position: absolute; left: 2.6rem; top: 0.2rem; font-size: 0.9rem }
   .tower :global(.sortable-handle) { left: 0.25rem }
 }
