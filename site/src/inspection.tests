@@ -51,3 +51,14 @@ test "a double click calls the inspector once, and doesn't skip the walk" {
   tab.press("escape")
   expect floor_order(tab).size == 4
 }
+
+test "holding Enter calls the inspector once" {
+  tab = open_tab("/")
+  tab.focus("Call the inspector")
+  tab.key_down("enter")
+  for _ in 0..6 { tab.key_repeat("enter") }
+  tab.key_up("enter")
+  tab.click("Skip to the verdict")
+  tab.click("Back to work")
+  expect floor_order(tab).size == 4
+}

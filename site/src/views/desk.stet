@@ -82,7 +82,8 @@ view MainButton() {
   }
 
   <div class="call">
-    <button class="primary" on.click={take_step(event)}>
+    // A held Enter would otherwise fail one inspection after another.
+    <button class="primary" on.click={take_step(event)} on.keydown={if event.repeat and event.key == "Enter" { event.prevent_default() }}>
       <Icon name={icon_for(@step)}/>
       {@step.label}
     </button>
