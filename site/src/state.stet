@@ -1,6 +1,7 @@
-// The game that's being played, and what follows from it.
+// The game that's being played, what follows from it, and all that the player can do to it.
 import storage
 import extra/undo
+import ./attention
 import ./game { Game }
 import ./inspection
 import ./names { floor_name }
@@ -8,42 +9,41 @@ import ./progress { Progress }
 import ./rules/grid { Cell, Pose }
 import ./rules/residents { Resident }
 import ./rules/routes { Spot, door, routes_to }
-import ./rules/tower { Tower }
+import ./rules/tower { Tower, lobby }
 
 live saved =
   storage.slot("progress", Progress { game: Game(0) }, on.outside_change: forget_session())
 
-pub var history = undo.History<Tower>.new()
-
-// The id of the floor that the player last touched.
-var chosen: Size? = none
-
-// The id of the tenant whose route is shown.
-pub var traced: Size? = none
+var history = undo.History<Tower>.new()
 
 // What the last hint said. It lasts until the game next changes.
 pub var advice: Text? = none
 
 pub live progress = @saved.value
 pub live game = @progress.game
-pub live tower = inspection.visit?.tower else @game.puzzle.tower
-pub live can_move = inspection.visit is none and not @game.is_passed
-pub live can_undo = @can_move and @history.can_undo()
-pub live can_redo = @can_move and @history.can_redo()
-pub live reveals_stranded = @progress.shows_stranded or not @can_move
 
 // During a visit, the tower on the screen is still the one that was inspected.
+pub live tower = inspection.visit?.tower else @game.puzzle.tower
 pub live new_floor = @game.puzzle.tower.stack.get(@tower.height())?.id
+
 pub live floors = @tower.floors()
-pub live chosen_level = @tower.stack.find_where(placed => placed.id == @chosen) else 1
-pub live chosen_id = @tower.stack[@chosen_level].id
 live exits = routes_to(@floors, door)
 pub live everyone = residents.residents(@floors)
 pub live stranded = residents.stranded(@floors)
 
-pub live traced_route = @everyone
-  .first_where(person => person.id == @traced and @reveals_stranded)
-  .map(person => residents.walk(@floors, person.home))
+pub live can_move = inspection.visit is none and not @game.is_passed
+pub live can_undo = @can_move and @history.can_undo()
+pub live can_redo = @can_move and @history.can_redo()
+
+// Even someone who works by eye sees who's stranded once the inspector comes.
+pub live reveals_stranded = @progress.shows_stranded or not @can_move
+
+// The lights are on wherever there's a way out.
+pub fn is_lit(level: Int, cell: Cell) -> Bool {
+  @reveals_stranded and @exits.has(Spot { level, cell })
+}
+
+pub fn floor_id_of(person: Resident) -> Size { @tower.stack[person.home.level].id }
 
 fn save(take next: Progress) {
   next.take_note()
@@ -64,38 +64,16 @@ pub fn show_stranded(shows_stranded: Bool) { save(Progress { ..@progress, shows_
 // Drops what belonged to the game before, when another takes its place.
 fn forget_session() {
   @history.clear()
-  @chosen = none
-  @traced = none
   @advice = none
+  attention.clear()
   inspection.close()
 }
 
 pub fn start(new_game: Game) {
   forget_session()
   change_game((edit it) => it = new_game)
-  scroll_to_floor(0)
+  attention.scroll_to(lobby.id)
 }
-
-pub fn choose(id: Size) { @chosen = id }
-
-// A tall tower doesn't fit in the window.
-pub action scroll_to_floor(id: Size) {
-  restart if running
-
-  await next_draw()
-  Window.scroll_into_view("floor-{id}")
-}
-
-pub fn toggle_trace(id: Size) {
-  @traced = if @traced == id { none } else { id }
-}
-
-// The lights are on wherever there's a way out.
-pub fn is_lit(level: Int, cell: Cell) -> Bool {
-  @reveals_stranded and @exits.has(Spot { level, cell })
-}
-
-pub fn floor_id_of(person: Resident) -> Size { @tower.stack[person.home.level].id }
 
 pub fn twist(id: Size, change: Pose) {
   level = movable_level(id) else return
@@ -123,7 +101,7 @@ fn movable_level(id: Size) -> Size? {
 }
 
 fn play(next: Tower, moved_id: Size) {
-  choose(moved_id)
+  attention.choose(moved_id)
   @history.record(@tower)
   change_game((edit it) => it.rearrange(next))
 }
@@ -148,8 +126,7 @@ pub fn take_hint() {
 
   @history.record(before)
   (placed, below) = (@tower.stack[level], @tower.stack[level - 1])
-  choose(placed.id)
-  scroll_to_floor(placed.id)
+  attention.turn_to(placed.id)
   @advice = "{floor_name(placed.id)} goes above {floor_name(below.id)}, this way round."
 }
 
@@ -158,8 +135,8 @@ pub fn call_inspector() {
   inspection.begin(@tower)
   seed = Random.below(1_000_000_000)
   change_game((edit it) => it.inspect(seed))
-  @traced = none
-  scroll_to_floor(0)
+  attention.end_trace()
+  attention.scroll_to(lobby.id)
 
   // The earlier towers lack the new floor.
   @history.clear()
@@ -167,10 +144,6 @@ pub fn call_inspector() {
 
 // Puts the inspector's report away, and turns to any floor that came with it.
 pub fn close_report() {
-  if @new_floor is some(id) {
-    choose(id)
-    scroll_to_floor(id)
-  }
-
+  if @new_floor is some(id) { attention.turn_to(id) }
   inspection.close()
 }

@@ -3,7 +3,7 @@
 import math { tau }
 import ../rules/grid { Cell, Pose, side }
 
-// How far each floor's picture is above the last. floor.css gives the rows the same proportions.
+// How far each floor's picture is above the last. stack.css gives the rows the same proportions.
 pub const storey = 196.0
 
 const cell_width = 60.0

@@ -1,4 +1,5 @@
 // The chosen floor from straight above, with what meets it from the floors on either side.
+import ../attention
 import ../names { floor_name, floor_paint, tenant_name }
 import ../picture/camera { Ground, Point, line, middle_of, polygon }
 import ../picture/walls { corners_of, walls_of }
@@ -18,8 +19,8 @@ table Symbol | label: Str {
 fn flat(ground: Ground) -> Point { Point { x: ground.x * cell_width, y: ground.y * cell_width } }
 
 pub view Blueprint() {
-  level = state.chosen_level
-  id = state.chosen_id
+  level = attention.level
+  id = attention.floor_id
 
   <figure class="blueprint paint-{floor_paint(id)}">
     <figcaption><strong>{floor_name(id)}</strong>" from above"</figcaption>

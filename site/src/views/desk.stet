@@ -83,7 +83,11 @@ view MainButton() {
 
   <div class="call">
     // A held Enter would otherwise fail one inspection after another.
-    <button class="primary" on.click={take_step(event)} on.keydown={if event.repeat and event.key == "Enter" { event.prevent_default() }}>
+    <button
+      class="primary"
+      on.click={take_step(event)}
+      on.keydown={if event.repeat and event.key == "Enter" { event.prevent_default() }}
+    >
       <Icon name={icon_for(@step)}/>
       {@step.label}
     </button>

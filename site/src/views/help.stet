@@ -1,6 +1,7 @@
 // The keys, and the sheet that explains them along with the rules.
 import widgets/dialog
 import widgets/shortcuts { Command }
+import ../attention
 import ../rules/grid
 import ../state
 
@@ -35,23 +36,23 @@ pub const commands: List<Command<Action>> = [
 
 pub fn run(action: Action) {
   match action {
-    :above => choose_level(state.chosen_level + 1)
-    :below => choose_level(state.chosen_level - 1)
-    :raise => state.raise(state.chosen_id, 1)
-    :lower => state.raise(state.chosen_id, -1)
-    :turn_left => state.twist(state.chosen_id, grid.counterclockwise)
-    :turn_right => state.twist(state.chosen_id, grid.clockwise)
-    :mirror => state.twist(state.chosen_id, grid.mirrored)
+    :above => choose_level(attention.level + 1)
+    :below => choose_level(attention.level - 1)
+    :raise => state.raise(attention.floor_id, 1)
+    :lower => state.raise(attention.floor_id, -1)
+    :turn_left => state.twist(attention.floor_id, grid.counterclockwise)
+    :turn_right => state.twist(attention.floor_id, grid.clockwise)
+    :mirror => state.twist(attention.floor_id, grid.mirrored)
     :undo => state.undo_move()
     :redo => state.redo_move()
     :help => open()
   }
 
-  if action is :above | :below | :raise | :lower { state.scroll_to_floor(state.chosen_id) }
+  if action is :above | :below | :raise | :lower { attention.scroll_to(attention.floor_id) }
 }
 
 fn choose_level(level: Int) {
-  if state.tower.stack.get(level) is some(placed) { state.choose(placed.id) }
+  if state.tower.stack.get(level) is some(placed) { attention.choose(placed.id) }
 }
 
 pub view Help() {

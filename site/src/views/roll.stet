@@ -1,4 +1,5 @@
 // The lists of who is stranded, and who can get out.
+import ../attention
 import ../names { floor_name, floor_paint, tenant_name }
 import ../rules/residents { Resident }
 import ../state
@@ -59,8 +60,8 @@ view People(people: [Resident], if_none: Str, ...ul) {
       <li class="paint-{floor_paint(state.floor_id_of(person))}">
         <button
           class="plain"
-          aria-pressed={state.traced == person.id}
-          on.click={state.toggle_trace(person.id)}
+          aria-pressed={attention.traced == person.id}
+          on.click={attention.toggle_trace(person.id)}
         >
           {tenant_name(person.id)}
         </button>

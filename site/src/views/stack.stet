@@ -1,6 +1,7 @@
 // The exploded stack, with a row for each floor.
 import icons { Icon }
 import extra/sortable { Sortable }
+import ../attention
 import ../inspection
 import ../names { floor_name, floor_paint }
 import ../picture/camera { storey }
@@ -37,66 +38,76 @@ pub view Stack() {
 
 view Storey(id: Size) {
   level = state.tower.level_of(id) else return
-  name = floor_name(id)
 
   <div
     class="storey paint-{floor_paint(id)}"
     id="floor-{id}"
-    class.chosen={level == state.chosen_level}
-    on.click={state.choose(id)}
+    class.chosen={id == attention.floor_id}
+    on.click={attention.choose(id)}
   >
     <div class="tag">
-      if level > 0 {
-        <Tool
-          label="Move {name} up"
-          icon={icons.chevron_up}
-          disabled={not state.tower.is_movable(level + 1)}
-          on.click={state.raise(id, 1)}
-        />
-      }
-      <h2>{name}</h2>
-      if level > 0 {
-        <Tool
-          label="Move {name} down"
-          icon={icons.chevron_down}
-          disabled={not state.tower.is_movable(level - 1)}
-          on.click={state.raise(id, -1)}
-        />
-      }
+      if level > 0 { <Lift id={id} level={level}/> } else { <h2>{floor_name(id)}</h2> }
     </div>
-    <svg
-      class="picture"
-      viewBox="-205 {-storey / 2.0} 410 {storey}"
-      role="img"
-      aria-label="{name} floor"
-    >
-      <Floor level={level} plan={state.floors[level]} pose={state.tower.stack[level].pose}/>
-      // The lobby is painted last, so what spans several floors goes in its picture.
-      if level == 0 {
-        <TracedLine/>
-        if inspection.visit is some(visit) { <Crowd procession={visit.procession}/> }
-      }
-    </svg>
+    <Picture id={id} level={level}/>
     <div class="twists">
-      if level > 0 {
-        <Tool
-          label="Turn {name} counterclockwise"
-          icon={icons.rotate_ccw}
-          on.click={state.twist(id, grid.counterclockwise)}
-        />
-        <Tool
-          label="Turn {name} clockwise"
-          icon={icons.rotate_cw}
-          on.click={state.twist(id, grid.clockwise)}
-        />
-        <Tool
-          label="Mirror {name}"
-          icon={icons.flip_vertical_2}
-          on.click={state.twist(id, grid.mirrored)}
-        />
-      }
+      if level > 0 { <Twists id={id}/> }
     </div>
   </div>
+}
+
+view Picture(id: Size, level: Size) {
+  <svg
+    class="picture"
+    viewBox="-205 {-storey / 2.0} 410 {storey}"
+    role="img"
+    aria-label="{floor_name(id)} floor"
+  >
+    <Floor level={level} plan={state.floors[level]} pose={state.tower.stack[level].pose}/>
+    // The lobby is painted last, so what spans several floors goes in its picture.
+    if level == 0 {
+      <TracedLine/>
+      if inspection.visit is some(visit) { <Crowd procession={visit.procession}/> }
+    }
+  </svg>
+}
+
+// A floor's name, between the buttons that move it up and down.
+view Lift(id: Size, level: Size) {
+  name = floor_name(id)
+
+  <Tool
+    label="Move {name} up"
+    icon={icons.chevron_up}
+    disabled={not state.tower.is_movable(level + 1)}
+    on.click={state.raise(id, 1)}
+  />
+  <h2>{name}</h2>
+  <Tool
+    label="Move {name} down"
+    icon={icons.chevron_down}
+    disabled={not state.tower.is_movable(level - 1)}
+    on.click={state.raise(id, -1)}
+  />
+}
+
+view Twists(id: Size) {
+  name = floor_name(id)
+
+  <Tool
+    label="Turn {name} counterclockwise"
+    icon={icons.rotate_ccw}
+    on.click={state.twist(id, grid.counterclockwise)}
+  />
+  <Tool
+    label="Turn {name} clockwise"
+    icon={icons.rotate_cw}
+    on.click={state.twist(id, grid.clockwise)}
+  />
+  <Tool
+    label="Mirror {name}"
+    icon={icons.flip_vertical_2}
+    on.click={state.twist(id, grid.mirrored)}
+  />
 }
 
 view Tool(label: Str, icon: icons.Drawing, ...button) {

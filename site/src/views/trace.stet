@@ -1,4 +1,5 @@
 // The route of the tenant who has been picked, as a line on the tower and as a sentence.
+import ../attention
 import ../names { tenant_name }
 import ../picture/camera { line }
 import ../picture/trail { point_of }
@@ -7,7 +8,7 @@ import ../rules/routes { Spot, door }
 import ../state
 
 pub view TracedLine() {
-  route = state.traced_route else return
+  route = attention.traced_route else return
   path = line(route.map(point_of))
   start = point_of(route[0])
 
@@ -20,7 +21,7 @@ pub view TracedLine() {
 
 pub view TracedSentence() {
   <p class="sentence" aria-live="polite">
-    if state.traced is some(id) and state.traced_route is some(route) {
+    if attention.traced is some(id) and attention.traced_route is some(route) {
       {describe(tenant_name(id), route)}
     } else {
       "Pick a name to see where they'd walk."
