@@ -44,6 +44,8 @@ pub proof fn always_climbs(tower: Tower, route: List<Spot>) {
   spec first = tower.stack[1]
   spec home = route[0]
   prove all_poses[first.pose.turns + if first.pose.is_mirrored { 4 } else { 0 }] == first.pose
+
+  // The two lowest floors are no way out by themselves, but a route that stayed low would be one.
   prove not has_route([floors[0], floors[1]], home, door)
   prove if every spot in route { spot.level < 2 } {
     is_route([floors[0], floors[1]], route, home, door)

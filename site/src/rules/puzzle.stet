@@ -74,11 +74,7 @@ pub fn Puzzle.hint(self) -> Hint? {
 
   if is_solved(@tower) { return none }
   var level = 1
-  while @tower.stack[level] == @solution.stack[level] {
-    invariant level <= @tower.height() and @tower.stack[..level] == @solution.stack[..level]
-
-    level += 1
-  }
+  while @tower.stack[level] == @solution.stack[level] { level += 1 }
 
   var tower = copy @tower
   tower.put(level, @solution.stack[level])

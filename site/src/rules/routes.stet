@@ -125,6 +125,8 @@ proof fn misses_nothing(
 
   if route.size > 1 and is_route(floors, route, start, goal) {
     misses_nothing(floors, routes, route[1..], route[1], goal)
+
+    // Every step can be walked backward, so exploring the second spot found the first.
     prove is_step(floors, route[1], start)
   }
 }
