@@ -42,6 +42,7 @@ view Storey(id: Size) {
   <div
     class="storey paint-{floor_paint(id)}"
     id="floor-{id}"
+    role="presentation"
     class.chosen={id == attention.floor_id}
     on.click={attention.choose(id)}
   >
