@@ -62,3 +62,10 @@ test "holding Enter calls the inspector once" {
   tab.click("Back to work")
   expect floor_order(tab).size == 4
 }
+
+test "Bo ends up on the pavement, and Ada at the wall that's nearest the door" {
+  tab = open_tab("/")
+  inspect(tab)
+  expect tab.attribute(css(".outside .figure"), "transform") == "translate(-114.1 89.1)"
+  expect tab.attribute(css(".crowd .figure.paint-0"), "transform") == "translate(16.7 3.3)"
+}

@@ -35,3 +35,14 @@ test "the plan follows the floor that was last touched" {
   expect marked(tab, ".mark-opening.joined") == ["4,1"]
   expect marked(tab, ".mark-dead_end") == ["3,0"]
 }
+
+test "the plan has the floor's walls and tenants where they are" {
+  tab = open_tab("/")
+  expect tab.texts(css(".plan text[x='-40'][y='4']")) == ["Bo"]
+  expect tab.texts(css(".plan text[x='40'][y='-36']")) == ["Cleo"]
+
+  // Bo's room has three cells of wall behind it, and four on its right.
+  walls = tab.attribute(css(".plan .walls"), "d") else ""
+  expect walls.bytes.count(byte => byte == 'M') == 20 + 3 + 4
+  expect walls.contains("M-20.0 -60.0L20.0 -60.0M20.0 -60.0L20.0 -20.0")
+}

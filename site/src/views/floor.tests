@@ -60,3 +60,19 @@ test "nothing swings for someone who has asked for less motion" {
   tab.click("Turn Teal clockwise")
   expect is_drawn(tab, ".storey.paint-2 .opening", at_4_1)
 }
+
+test "a red cross lies on the cell where an opening is wanted" {
+  tab = open_tab("/")
+  cross = tab.bounding_box(css(".storey.paint-1 .stair[transform='{at_4_1}'] .dead-end"))
+  tab.click("Turn Teal clockwise")
+  wait(400ms)
+  rim = tab.bounding_box(css(".storey.paint-2 .opening[transform='{at_4_1}'] .rim"))
+  expect (cross.x + cross.width / 2.0 - rim.x - rim.width / 2.0).abs() < 1.0
+  expect (cross.y + cross.height / 2.0 - rim.y - rim.height / 2.0).abs() < 1.0
+}
+
+test "the lobby has a wall across it, and light in the windows of its hall" {
+  tab = open_tab("/")
+  expect tab.count(css(".paint-0 .face")) == 20 + 5
+  expect tab.count(css(".paint-0 .window")) == 10 and tab.count(css(".paint-0 .window.lit")) == 7
+}

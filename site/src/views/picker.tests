@@ -56,3 +56,12 @@ test "a surprise tower has the height that was asked for" {
   tab.click("8 floors")
   expect tower_name(tab) == ["The Surprise"] and figures(tab) == ["8 floors", "0 moves"]
 }
+
+test "each tower in the street is drawn as tall as it is" {
+  tab = open_tab("/")
+  tab.click("All towers")
+  heights = ["The Gatehouse", "The Spindle", "The Tornado"].map(
+    name => tab.count(css("[aria-label='{name}'] g"))
+  )
+  expect heights == [3, 5, 7]
+}

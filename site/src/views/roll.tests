@@ -7,6 +7,7 @@ test "the lists and the picture follow each move" {
   tab = open_tab("/")
   expect stranded_names(tab) == ["Ada", "Cleo", "Dev", "Esme"] and free_names(tab) == ["Bo"]
   expect tab.texts(css(".tally")) == ["1 of 5 can reach the street"]
+  expect (tab.attribute(css(".meter div"), "style") else "").contains("width: 20%")
   expect tab.texts(css(".figure.stranded text")) == ["Dev", "Esme", "Cleo", "Ada"]
 
   // Teal's front room is then above the hall, and Ada's stair leads to its back room.
