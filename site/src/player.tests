@@ -5,8 +5,8 @@
 //
 //     Lobby             Coral             Teal
 //     b  b^ b  b  b     b  bo b  b^ b     a  ao a  a  a
-//     b  b  bA b  b     a  a  a  bC b^    a^ a  aD a^ a
-//     b  b  b  b  b     a  aB a  b  b     a  a  a  b  b
+//     b  b  bA b  b     a  a  a  b  b^    a^ a  aD a^ a
+//     b  b  b  b  b     a  aB a  bC b     a  a  a  b  b
 //     a  a^ a  a  a     a  ao a  b  b     b  bo bE b  b^
 //     a  a  a  a  a     a  a  a  bo b     b  b  b  b  b
 //

@@ -17,6 +17,7 @@ test "a new puzzle is as tall as its brief, starts unsolved and is tidily built"
   for plan in puzzle.tower.plans {
     contents = plan.stairs + plan.openings + plan.tenants.map(tenant => tenant.home)
     expect Set.of(contents).size == contents.size and not plan.stairs.is_empty()
+    expect plan.tenants.all(tenant => not sites.has(tenant.home))
   }
 }
 

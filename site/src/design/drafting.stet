@@ -56,8 +56,12 @@ pub fn move_in(edit plan: Plan, first_id: Size, is_lobby: Bool = false) {
   for room in 0..room_count(plan) {
     if is_lobby and plan.room_at(door.cell) == room { continue }
     cells = all_cells.filter(cell => plan.room_at(cell) == room)
-    clear = cells.filter(cell => is_clear(plan, cell))
-    middle = clear.min_by(cell => cells.sum(other => cell.distance_to(other))) else continue
+
+    // Keeping off the sites means that no stair can ever come up under a tenant.
+    middle = cells
+        .filter(cell => not sites.has(cell))
+        .min_by(cell => cells.sum(other => cell.distance_to(other)))
+      else continue
     plan.tenants.push(Tenant { id: first_id + plan.tenants.size, home: middle })
   }
 }

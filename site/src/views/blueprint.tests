@@ -39,7 +39,7 @@ test "the plan follows the floor that was last touched" {
 test "the plan has the floor's walls and tenants where they are" {
   tab = open_tab("/")
   expect tab.texts(css(".plan text[x='-40'][y='4']")) == ["Bo"]
-  expect tab.texts(css(".plan text[x='40'][y='-36']")) == ["Cleo"]
+  expect tab.texts(css(".plan text[x='40'][y='4']")) == ["Cleo"]
 
   // Bo's room has three cells of wall behind it, and four on its right.
   walls = tab.attribute(css(".plan .walls"), "d") else ""
