@@ -14,7 +14,7 @@ h2 { margin: 0; font: 600 1.5rem / 1.2 var(--font-heading) }
 
 .call { display: grid; gap: 0.5rem; text-align: center }
 .call button { height: 2.9rem; font-size: 1.05rem; font-weight: 600 }
-.call small { color: var(--faint) }
+.call small { color: var(--faint); text-wrap: balance }
 nav { display: flex; justify-content: center; gap: 0.25rem }
 nav button { padding-inline: 0.6rem }
 .call .advice { font-weight: 600; color: var(--lamp) }

@@ -36,7 +36,7 @@ button:hover:enabled { background: var(--paint); color: #15122e }
 
 @media (width < 1000px) { .tower { --other-height: 16rem } }
 
-@media (width < 560px) {
+@container (width < 520px) {
   .tower { --tag-width: 2.25rem; --twists-width: 2.5rem }
   .tag { gap: 2rem }
   button { width: 2.3rem; min-width: 0; height: 2.3rem; min-height: 0 }
