@@ -13,6 +13,7 @@ const attempts = 200
 pub fn extend(edit puzzle: Puzzle, seed: Int) {
   claim puzzle == old puzzle or puzzle.tower.height() == old puzzle.tower.height() + 1
   claim puzzle.tower.stack.starts_with(old puzzle.tower.stack)
+  claim puzzle.tower.plans.starts_with(old puzzle.tower.plans)
 
   var rng = random.new(seed)
   for _ in 0..attempts {
