@@ -71,6 +71,15 @@ pub fn Pose.inverse(self) -> Pose {
   if @is_mirrored { self } else { Pose { turns: (4 - @turns) % 4 } }
 }
 
+// Seen from above, a clockwise turn takes the back row to the right, and the left column to the
+// back. A mirror swaps left and right.
+pub proof fn moves_go_as_named(cell: Cell) {
+  claim upright.apply(cell) == cell
+  claim clockwise.apply(cell).x == side - 1 - cell.y and clockwise.apply(cell).y == cell.x
+  claim counterclockwise.apply(clockwise.apply(cell)) == cell
+  claim mirrored.apply(cell).x == side - 1 - cell.x and mirrored.apply(cell).y == cell.y
+}
+
 // Turning or mirroring a floor never bends it.
 pub proof fn poses_are_rigid(pose: Pose, a: Cell, b: Cell) {
   claim pose.apply(a).distance_to(pose.apply(b)) == a.distance_to(b)

@@ -18,18 +18,29 @@ pub data Plan {
 
 Plan is Json
 
-pub fn Plan.room_at(self, cell: Cell) -> u8 { @rooms[cell.index()] }
+pub fn Plan.room_at(self, cell: Cell) -> u8 {
+  // The rooms are listed a row at a time, from the back.
+  claim result == @rooms[side * cell.y + cell.x]
+
+  @rooms[cell.index()]
+}
+
+// Whether `floor` is `plan` in this pose. Everything on a floor moves together.
+pub spec fn lies_as(floor: Plan, plan: Plan, pose: Pose) -> Bool {
+  (every cell: Cell { floor.room_at(pose.apply(cell)) == plan.room_at(cell) })
+    and (every cell: Cell { floor.stairs.has(pose.apply(cell)) == plan.stairs.has(cell) })
+    and (every cell: Cell {
+      floor.openings.has(pose.apply(cell)) == plan.openings.has(cell)
+    })
+    and floor.tenants.size == plan.tenants.size
+    and every i, tenant in plan.tenants {
+      floor.tenants[i].id == tenant.id and floor.tenants[i].home == pose.apply(tenant.home)
+    }
+}
 
 // The plan as it lies after it's been turned or mirrored.
 pub fn Plan.posed(self, pose: Pose) -> Plan {
-  // Everything on a floor moves together.
-  claim every cell: Cell { result.room_at(pose.apply(cell)) == @room_at(cell) }
-  claim every cell: Cell { result.stairs.has(pose.apply(cell)) == @stairs.has(cell) }
-  claim every cell: Cell { result.openings.has(pose.apply(cell)) == @openings.has(cell) }
-  claim result.tenants.size == @tenants.size
-  claim every i, tenant in @tenants {
-    result.tenants[i].id == tenant.id and result.tenants[i].home == pose.apply(tenant.home)
-  }
+  claim lies_as(result, self, pose)
 
   back = pose.inverse()
   Plan {

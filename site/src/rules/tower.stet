@@ -1,7 +1,7 @@
 // A stack of floors, and the moves that rearrange it.
 import json { Json }
 import ./grid { Pose }
-import ./plan { Plan }
+import ./plan { Plan, lies_as }
 
 // Which plan lies at one level, and which way round.
 pub data Placement { id: Size, pose: Pose = grid.upright }
@@ -28,10 +28,17 @@ pub fn Tower.height(self) -> Size { @stack.size }
 
 pub fn Tower.is_movable(self, level: Int) -> Bool { 0 < level < @stack.size }
 
-pub fn Tower.level_of(self, id: Int) -> Size? { @stack.find_where(placed => placed.id == id) }
+pub fn Tower.level_of(self, id: Int) -> Size? {
+  claim every level, placed in @stack { (result == level) == (placed.id == id) }
+
+  @stack.find_where(placed => placed.id == id)
+}
 
 // The plans as they now lie, from the ground up.
 pub fn Tower.floors(self) -> List<Plan> {
+  claim result.size == @stack.size
+  claim every level, placed in @stack { lies_as(result[level], @plans[placed.id], placed.pose) }
+
   @stack.map(placed => @plans[placed.id].posed(placed.pose))
 }
 
@@ -52,6 +59,9 @@ pub fn Tower.twist(edit self, level: Int, change: Pose) {
     @stack[at] == if at == level { Placement { ..was, pose: was.pose.then(change) } } else { was }
   }
 
+  // The change is made to the floor as the player sees it, however it lay before.
+  claim lies_as(@floors()[level], old @floors()[level], change)
+
   @stack[level].pose = @stack[level].pose.then(change)
 }
 
@@ -67,6 +77,8 @@ pub fn Tower.restack(edit self, from: Int, to: Int) {
 
 // Brings one floor to this level and this pose.
 pub fn Tower.put(edit self, level: Int, wanted: Placement) {
+  claim @plans == old @plans and @stack[level] == wanted
+
   @restack(@level_of(wanted.id) else panic("the tower has no such floor"), level)
   @twist(level, @stack[level].pose.inverse().then(wanted.pose))
 }
