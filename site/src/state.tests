@@ -1,7 +1,10 @@
-import test_tabs { open_tab, wait }
-import ./player { figures, floor_order, inspect, solve_gatehouse, stranded_names }
+import test_tabs { css, open_tab, wait }
+import ./player { figures, floor_order, free_names, inspect, solve_gatehouse, stranded_names }
 
 with test_tabs
+
+// The first version of the page wrote this, after a pass, a failure and a hint.
+const first_version_save: [u8] = embed "golden/pepper_mill.json"
 
 test "the game is still there after a reload" {
   tab = open_tab("/")
@@ -38,6 +41,38 @@ test "a save that claims a certificate it hasn't earned is ignored" {
   tab.store(:local, "progress", text.replace(`"is_passed":false`, `"is_passed":true`))
   tab.reload()
   expect figures(tab) == ["3 floors", "0 moves"] and tab.is_visible("Call the inspector")
+}
+
+test "a save in which Esme has Dev's id is ignored" {
+  tab = open_tab("/")
+  tab.click("Mirror Teal")
+  text = tab.stored(:local, "progress") else ""
+  tab.store(:local, "progress", text.replace(`"id":4,"home"`, `"id":3,"home"`))
+  tab.reload()
+  expect figures(tab) == ["3 floors", "0 moves"]
+  expect stranded_names(tab) == ["Ada", "Cleo", "Dev", "Esme"]
+}
+
+test "a new floor's tenants get names of their own, even if a save has skipped one" {
+  tab = open_tab("/")
+  tab.click("Mirror Teal")
+  text = tab.stored(:local, "progress") else ""
+  tab.store(:local, "progress", text.replace(`"id":4,"home"`, `"id":5,"home"`))
+  tab.reload()
+  inspect(tab)
+  tab.click("Back to work")
+  names = (stranded_names(tab) + free_names(tab)).sorted()
+  expect names.starts_with(["Ada", "Bo", "Cleo", "Dev", "Finn", "Gus", "Hana"])
+}
+
+test "a save from the first version of the page is still read" {
+  tab = open_tab("/")
+  tab.store(:local, "progress", first_version_save.utf8())
+  tab.reload()
+  expect figures(tab) == ["4 floors", "2 moves"]
+  expect stranded_names(tab) == ["Ada", "Dev", "Finn", "Hana", "Ivo"]
+  tab.click("All towers")
+  expect tab.count(css("[aria-label='The Gatehouse'] .earned")) == 2
 }
 
 test "the game can still be played when nothing can be saved" {

@@ -86,7 +86,7 @@ fn scramble(edit rng: Rng, take floors: List<Plan>) -> Puzzle? {
   var start = Tower(floors[0])
   var meant = List.filled(floors.size, tower.lobby)
   for level in levels {
-    move_in(edit floors[level], residents(start.floors()).size)
+    move_in(edit floors[level], start.next_tenant_id())
     pose = any_pose(edit rng)
     meant[level] = Placement { id: start.height(), pose: pose.inverse() }
     start.add(floors[level].posed(pose))

@@ -53,6 +53,9 @@ pub fn clear_site(edit rng: Rng, plan: Plan) -> Cell? {
 
 // Gives each room one tenant, numbered from `first_id`. Nobody lives in the lobby's entrance hall.
 pub fn move_in(edit plan: Plan, first_id: Size, is_lobby: Bool = false) {
+  require plan.tenants.is_empty()
+  claim every i, tenant in plan.tenants { tenant.id == first_id + i }
+
   for room in 0..room_count(plan) {
     if is_lobby and plan.room_at(door.cell) == room { continue }
     cells = all_cells.filter(cell => plan.room_at(cell) == room)

@@ -3,7 +3,6 @@
 import random { Rng }
 import ../rules/plan { Plan }
 import ../rules/puzzle { Puzzle }
-import ../rules/residents { residents }
 import ../rules/tower { Placement, Tower }
 import ./drafting { add_roof_stairs, any_pose, empty_floor, is_clear, move_in }
 
@@ -56,7 +55,7 @@ fn with_attic(edit rng: Rng, solution: Tower) -> Tower {
 
 // The plan is drawn in a random pose, which the solution undoes.
 fn slide_in(edit rng: Rng, take tower: Tower, take plan: Plan, level: Int) -> Tower {
-  move_in(edit plan, residents(tower.floors()).size)
+  move_in(edit plan, tower.next_tenant_id())
   pose = any_pose(edit rng)
   placement = Placement { id: tower.height(), pose: pose.inverse() }
   tower.add(plan.posed(pose))

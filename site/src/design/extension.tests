@@ -1,3 +1,4 @@
+import ../rules/residents { residents }
 import ./architect { Brief, design }
 
 test "a floor is found after each of many failures, with tenants of its own" {

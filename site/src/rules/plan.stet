@@ -25,6 +25,24 @@ pub fn Plan.room_at(self, cell: Cell) -> u8 {
   @rooms[cell.index()]
 }
 
+pub fn Plan.has_distinct_ids(self) -> Bool {
+  every later in 0..@tenants.size {
+    every earlier in 0..later { @tenants[earlier].id != @tenants[later].id }
+  }
+}
+
+pub fn Plan.shares_no_id_with(self, other: Plan) -> Bool {
+  @tenants.all(ours => other.tenants.all(theirs => ours.id != theirs.id))
+}
+
+// Whether no two tenants have the same id, on one of these floors or on two.
+pub fn have_distinct_ids(plans: [Plan]) -> Bool {
+  every later in 0..plans.size {
+    plans[later].has_distinct_ids()
+      and every earlier in 0..later { plans[earlier].shares_no_id_with(plans[later]) }
+  }
+}
+
 // Whether `floor` is `plan` in this pose. Everything on a floor moves together.
 pub spec fn lies_as(floor: Plan, plan: Plan, pose: Pose) -> Bool {
   (every cell: Cell { floor.room_at(pose.apply(cell)) == plan.room_at(cell) })

@@ -1,27 +1,54 @@
 // Who can get out, and where each tenant walks when the inspector calls.
-import ./plan { Plan }
+import ./plan { Plan, Tenant, have_distinct_ids }
 import ./routes { Spot, door, has_route, is_route, routes_to }
+import ./tower { Tower }
 
 // A tenant, at the spot where their floor now puts their home.
 pub data Resident { id: Size, home: Spot }
 
+spec fn lives_in(floors: [Plan], person: Resident) -> Bool {
+  0 <= person.home.level < floors.size and is_among(floors[person.home.level].tenants, person)
+}
+
+spec fn is_among(tenants: [Tenant], person: Resident) -> Bool {
+  any tenant in tenants { tenant.id == person.id and tenant.home == person.home.cell }
+}
+
 // Everyone in the tower, from the ground up.
 pub fn residents(floors: [Plan]) -> List<Resident> {
-  claim every person: Resident {
-    result.has(person)
-      == (0 <= person.home.level < floors.size and any tenant in floors[person.home.level].tenants {
-        tenant.id == person.id and tenant.home == person.home.cell
-      })
-  }
+  claim every person: Resident { result.has(person) == lives_in(floors, person) }
+  claim if have_distinct_ids(floors) { result.all_distinct(person => person.id) }
 
   var found = List<Resident>()
   for level, floor in floors {
-    for tenant in floor.tenants {
+    invariant if have_distinct_ids(floors) { found.all_distinct(person => person.id) }
+    invariant every person: Resident {
+      found.has(person) == (person.home.level < level and lives_in(floors, person))
+    }
+
+    for i, tenant in floor.tenants {
+      invariant if have_distinct_ids(floors) { found.all_distinct(person => person.id) }
+      invariant every person: Resident {
+        found.has(person)
+          == ((person.home.level < level and lives_in(floors, person))
+            or (person.home.level == level and is_among(floor.tenants[..i], person)))
+      }
+
+      prove if have_distinct_ids(floors) {
+        every person in found { person.id != tenant.id }
+      }
+
       found.push(Resident { id: tenant.id, home: Spot { level, cell: tenant.home } })
     }
   }
 
   found
+}
+
+// Nobody is in the tower twice, so nobody is listed twice, or as both stranded and free.
+pub proof fn lists_nobody_twice(tower: Tower) {
+  claim residents(tower.floors()).all_distinct(person => person.id)
+  claim stranded(tower.floors()).all_distinct(person => person.id)
 }
 
 pub fn stranded(floors: [Plan]) -> List<Resident> {

@@ -1,7 +1,7 @@
 // A stack of floors, and the moves that rearrange it.
 import json { Json }
 import ./grid { Pose }
-import ./plan { Plan, lies_as }
+import ./plan { Plan, have_distinct_ids, lies_as }
 
 // Which plan lies at one level, and which way round.
 pub data Placement { id: Size, pose: Pose = grid.upright }
@@ -19,10 +19,16 @@ pub type Tower { pub readonly plans: List<Plan>, pub readonly stack: List<Placem
   claim every upper in 0..@stack.size {
     every lower in 0..upper { @stack[lower].id != @stack[upper].id }
   }
+  // No two tenants have the same id, so no two have the same name.
+  claim have_distinct_ids(@plans)
 
 pub Tower is Json
 
-pub fn Tower.new(take lobby_plan: Plan) -> Tower { Tower { plans: [lobby_plan], stack: [lobby] } }
+pub fn Tower.new(take lobby_plan: Plan) -> Tower {
+  proved require lobby_plan.has_distinct_ids()
+
+  Tower { plans: [lobby_plan], stack: [lobby] }
+}
 
 pub fn Tower.height(self) -> Size { @stack.size }
 
@@ -38,12 +44,28 @@ pub fn Tower.level_of(self, id: Int) -> Size? {
 pub fn Tower.floors(self) -> List<Plan> {
   claim result.size == @stack.size
   claim every level, placed in @stack { lies_as(result[level], @plans[placed.id], placed.pose) }
+  claim have_distinct_ids(result)
 
   @stack.map(placed => @plans[placed.id].posed(placed.pose))
 }
 
+// New tenants can be numbered from here.
+pub fn Tower.next_tenant_id(self) -> Size {
+  claim every plan in @plans {
+    every tenant in plan.tenants { tenant.id < result }
+  }
+
+  var next: Size = 0
+  for plan in @plans {
+    for tenant in plan.tenants { next = max(next, tenant.id + 1) }
+  }
+
+  next
+}
+
 // Puts a new floor on the top.
 pub fn Tower.add(edit self, take plan: Plan) {
+  proved require plan.has_distinct_ids() and every other in @plans { other.shares_no_id_with(plan) }
   claim @plans == old @plans + [old plan]
   claim @stack == old @stack + [Placement { id: old @plans.size }]
 

@@ -28,7 +28,7 @@ test "a mirror swaps left and right, however the floor was turned" {
 
 test "a floor slides past the others, which keep their order" {
   var tower = horseshoe()
-  tower.add(tower.plans[1])
+  tower.add(Plan { ..tower.plans[1], tenants: [] })
   tower.restack(3, 1)
   expect tower.stack.map(placed => placed.id) == [0, 3, 1, 2]
   expect tower.level_of(2) == 3 and tower.level_of(4) is none
@@ -38,4 +38,16 @@ test "a saved tower that has one floor twice isn't read" {
   saved = json.encode(horseshoe())
   expect json.try_decode<Tower>(saved) == horseshoe()
   expect json.try_decode<Tower>(saved.replace(`"id":2,"pose"`, `"id":1,"pose"`)) is none
+}
+
+test "a saved tower in which two tenants have one id isn't read" {
+  saved = json.encode(horseshoe())
+
+  // Tenant 1 lives on the same floor as tenant 2, and the others don't.
+  for id in [0, 1, 3] {
+    expect json.try_decode<Tower>(saved.replace(`"id":2,"home"`, "\"id\":{id},\"home\"")) is none
+  }
+
+  renumbered = json.decode<Tower>(saved.replace(`"id":2,"home"`, `"id":9,"home"`))
+  expect renumbered.next_tenant_id() == 10 and horseshoe().next_tenant_id() == 4
 }
