@@ -18,14 +18,31 @@ pub type Game {
 }
   // Only a tower that everyone can leave has a certificate.
   claim if @is_passed { is_solved(@puzzle.tower) }
+  // No floor is ever taken away again, and no star that's been lost comes back.
+  claim every method {
+    @puzzle.tower.plans.starts_with(old @puzzle.tower.plans)
+      and every merit: Merit { (old self).has(merit) or not @has(merit) }
+  }
+  // Nothing changes once the certificate is given.
+  claim every method {
+    if old @is_passed { self == old self }
+  }
 
 pub Game is Json
 
+spec fn Game.is_fresh(self) -> Bool {
+  @moves == 0 and not @is_passed and every merit: Merit { @has(merit) }
+}
+
 pub fn Game.new(number: Number) -> Game {
+  claim result.number == number and result.is_fresh()
+
   Game { number, puzzle: design(commissions[number].brief, commissions[number].seed) }
 }
 
 pub fn Game.surprise(height: Height, seed: Int) -> Game {
+  claim result.number is none and result.is_fresh()
+
   Game {
     number: none,
     puzzle: design(Brief { height, three_room_floors: height / 2, decoys: height }, seed),
@@ -44,6 +61,8 @@ pub fn Game.next_number(self) -> Number? { Number.of(try @number + 1) }
 
 pub fn Game.rearrange(edit self, tower: Tower) {
   require tower.plans == @puzzle.tower.plans and not @is_passed
+  claim @puzzle.tower == tower and @puzzle.solution == old @puzzle.solution
+  claim self == Game { ..old self, puzzle: @puzzle, moves: old @moves + 1 }
 
   @puzzle.rearrange(tower)
   @moves += 1
@@ -51,6 +70,20 @@ pub fn Game.rearrange(edit self, tower: Tower) {
 
 // Puts one floor right, and returns its level. Returns none if the tower is already solved.
 pub fn Game.take_hint(edit self) -> Size? {
+  claim (result is none) == is_solved(old @puzzle.tower)
+  claim if result is none { self == old self }
+  claim if result is some(level) {
+    @puzzle.solution == old @puzzle.solution
+      and old @puzzle.tower.stack[level] != @puzzle.solution.stack[level]
+      and @puzzle.tower.stack[..level + 1] == @puzzle.solution.stack[..level + 1]
+  }
+
+  // It counts as a move, and costs one star.
+  claim if result is not none {
+    not @has(:unaided)
+      and self == Game { ..old self, puzzle: @puzzle, moves: old @moves + 1, hints: old @hints + 1 }
+  }
+
   hint = try @puzzle.hint()
   @rearrange(hint.tower)
   @hints += 1
@@ -60,7 +93,12 @@ pub fn Game.take_hint(edit self) -> Size? {
 // The seed decides what the new floor is like, if there has to be one.
 pub fn Game.inspect(edit self, seed: Int) {
   claim @is_passed == is_solved(old @puzzle.tower)
-  claim if @is_passed { @puzzle == old @puzzle } else { @failures == old @failures + 1 }
+  claim if @is_passed { self == Game { ..old self, is_passed: true } }
+  claim if not @is_passed {
+    not @has(:first_time)
+      and self == Game { ..old self, puzzle: @puzzle, failures: old @failures + 1 }
+  }
+
   claim @puzzle.tower.height() <= old @puzzle.tower.height() + 1
   claim @puzzle.tower.stack.starts_with(old @puzzle.tower.stack)
   claim @puzzle.tower.plans.starts_with(old @puzzle.tower.plans)
@@ -89,9 +127,17 @@ pub fn Game.has(self, merit: Merit) -> Bool {
   }
 }
 
-pub fn Game.stars(self) -> Size { Merit.all.count(merit => @has(merit)) }
+pub fn Game.stars(self) -> Size {
+  claim result
+    == [@failures == 0, @hints == 0, not @has_seen_stranded].count(is_earned => is_earned)
+
+  Merit.all.count(merit => @has(merit))
+}
 
 // Seeing who's stranded gives nothing away before the first move, or after the pass.
 pub fn Game.note_stranded_shown(edit self) {
+  claim @has(:by_eye) == (old @has(:by_eye) and (@moves == 0 or @is_passed))
+  claim self == Game { ..old self, has_seen_stranded: @has_seen_stranded }
+
   if @moves > 0 and not @is_passed { @has_seen_stranded = true }
 }

@@ -46,6 +46,40 @@ test "one look at the list after the first move costs the star" {
   expect merits(tab) == ["Passed at the first call", "Took no hints"]
 }
 
+test "the list costs the star if it's shown after even one move" {
+  tab = open_tab("/")
+  tab.click("Move Teal down")
+  tab.click("Solve by eye")
+  tab.click("Mirror Coral")
+  tab.click("Turn Coral counterclockwise")
+  inspect(tab)
+  expect merits(tab) == ["Passed at the first call", "Took no hints"]
+}
+
+test "the list costs nothing before the first move, or after the pass" {
+  tab = open_tab("/")
+  for _ in 0..3 { tab.click("Solve by eye") }
+  solve_gatehouse(tab)
+  tab.click("Call the inspector")
+  tab.click("Solve by eye")
+  tab.click("Skip to the verdict")
+  expect merits(tab) == ["Passed at the first call", "Took no hints", "Solved by eye"]
+}
+
+test "undoing a hint doesn't win its star back, and asking for one too late costs nothing" {
+  (undone, late) = (open_tab("/"), open_tab("/", browser: "another"))
+  undone.click("Hint")
+  undone.click("Undo")
+  solve_gatehouse(undone)
+  inspect(undone)
+  expect merits(undone) == ["Passed at the first call"]
+
+  solve_gatehouse(late)
+  late.click("Hint")
+  inspect(late)
+  expect merits(late) == ["Passed at the first call", "Took no hints"]
+}
+
 test "a pass with no stars still lights the tower" {
   tab = open_tab("/")
   inspect(tab)
