@@ -7,20 +7,68 @@ import ./game { Game }
 pub data Record { number: Number, stars: Size }
 Record is Json
 
-pub data Progress { game: Game, records: List<Record> = [], shows_stranded: Bool = true }
+pub type Progress {
+  pub readonly game: Game,
+  records: List<Record> = [],
+  pub readonly shows_stranded: Bool = true,
+}
+  // No tower ever loses its lights or its stars.
+  claim every method {
+    every number: Number {
+      if (old self).best_stars(number) is some(was) {
+        @best_stars(number) is some(now) and now >= was
+      }
+    }
+  }
+
 pub Progress is Json
+
+pub fn Progress.new() -> Progress { Progress { game: Game(0) } }
 
 // Returns none if the tower has never passed.
 pub fn Progress.best_stars(self, number: Number) -> Size? {
   @records.first_where(record => record.number == number)?.stars
 }
 
-// Brings the records up to date with the game, after any change.
-pub fn Progress.take_note(edit self) {
-  if @shows_stranded { @game.note_stranded_shown() }
+// Keeps the game as it now stands, and brings the records up to date with it.
+pub fn Progress.take_note(edit self, take game: Game) {
+  claim @shows_stranded == old @shows_stranded
+  claim @game == as_watched(old game, @shows_stranded)
+
+  // A pass counts for its own tower and no other.
+  claim every number: Number {
+    if @game.is_passed and @game.number == number {
+      @best_stars(number) == max(@game.stars(), (old self).best_stars(number) else 0)
+    } else {
+      @best_stars(number) == (old self).best_stars(number)
+    }
+  }
+
+  @game = as_watched(game, @shows_stranded)
   if not @game.is_passed { return }
   number = @game.number else return
   stars = max(@game.stars(), @best_stars(number) else 0)
   @records.retain(record => record.number != number)
   @records.push(Record { number, stars })
+}
+
+pub fn Progress.show_stranded(edit self, shows_stranded: Bool) {
+  claim @shows_stranded == shows_stranded and @records == old @records
+  claim @game == as_watched(old @game, shows_stranded)
+
+  @shows_stranded = shows_stranded
+  @game = as_watched(@game, shows_stranded)
+}
+
+// The game once the player has looked at it, with the stranded list shown or hidden.
+fn as_watched(take game: Game, shows_stranded: Bool) -> Game {
+  spec was = old game
+  claim if shows_stranded and was.moves > 0 and not was.is_passed {
+    not result.has(:by_eye) and result.puzzle == was.puzzle
+  } else {
+    result == was
+  }
+
+  if shows_stranded { game.note_stranded_shown() }
+  game
 }

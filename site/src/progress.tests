@@ -5,6 +5,16 @@ with test_tabs
 
 fn merits(tab: BrowserTab) -> List<Text> { tab.texts(css(".report li:has(.earned)")) }
 
+fn stars_of(tab: BrowserTab, name: Str) -> Int { tab.count(css("[aria-label='{name}'] .earned")) }
+
+// This ends in the street.
+fn pass_by_hints(tab: BrowserTab, hints: Int) {
+  for _ in 0..hints { tab.click("Hint") }
+  inspect(tab)
+  tab.click("Admire it")
+  tab.click("All towers")
+}
+
 test "working by eye hides every sign of who's stranded, until the inspector comes" {
   tab = open_tab("/")
   tab.click("Bo")
@@ -90,4 +100,30 @@ test "a pass with no stars still lights the tower" {
   tab.click("Admire it")
   tab.click("All towers")
   expect tab.count(css(".lot .lit")) == 1 and tab.count(css(".lot .earned")) == 0
+}
+
+test "passing one tower keeps the stars of the others, and a surprise tower changes none" {
+  tab = open_tab("/")
+  solve_gatehouse(tab)
+  inspect(tab)
+  tab.click("Next tower")
+  pass_by_hints(tab, 2)
+  tab.click("4 floors")
+  pass_by_hints(tab, 3)
+  tab.reload()
+  tab.click("All towers")
+  expect tab.texts(css(".lot:has(.lit) .name")) == ["1. The Gatehouse", "2. Pepper Mill"]
+  expect ["The Gatehouse", "Pepper Mill"].map(name => stars_of(tab, name)) == [2, 1]
+}
+
+test "a better pass raises a tower's stars" {
+  tab = open_tab("/")
+  pass_by_hints(tab, 2)
+  expect stars_of(tab, "The Gatehouse") == 1
+  tab.click("The Gatehouse")
+  solve_gatehouse(tab)
+  inspect(tab)
+  tab.click("Admire it")
+  tab.click("All towers")
+  expect stars_of(tab, "The Gatehouse") == 2
 }

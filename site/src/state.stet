@@ -11,8 +11,7 @@ import ./rules/residents { Resident }
 import ./rules/routes { Spot, door, routes_to }
 import ./rules/tower { Tower, lobby }
 
-live saved =
-  storage.slot("progress", Progress { game: Game(0) }, on.outside_change: forget_session())
+live saved = storage.slot("progress", Progress(), on.outside_change: forget_session())
 
 var history = undo.History<Tower>.new()
 
@@ -45,21 +44,16 @@ pub fn is_lit(level: Int, cell: Cell) -> Bool {
 
 pub fn floor_id_of(person: Resident) -> Size { @tower.stack[person.home.level].id }
 
-fn save(take next: Progress) {
-  next.take_note()
-  @saved.set(next)
-}
-
 // Every change to the game goes through here.
 fn change_game<R>(change: fn(edit Game) -> R) -> R {
-  var next = copy @progress
-  result = change(edit next.game)
-  save(next)
+  var next = copy @game
+  result = change(edit next)
+  @saved.change(it => it.take_note(next))
   @advice = none
   result
 }
 
-pub fn show_stranded(shows_stranded: Bool) { save(Progress { ..@progress, shows_stranded }) }
+pub fn show_stranded(shows_stranded: Bool) { @saved.change(it => it.show_stranded(shows_stranded)) }
 
 // Drops what belonged to the game before, when another takes its place.
 fn forget_session() {
