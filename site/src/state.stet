@@ -44,6 +44,14 @@ pub fn is_lit(level: Int, cell: Cell) -> Bool {
 
 pub fn floor_id_of(person: Resident) -> Size { @tower.stack[person.home.level].id }
 
+// Returns whether the player may move. A tab that was frozen may have missed another's save. It
+// then shows that game in place of making the move, which could take a new floor away again.
+fn prepare_move() -> Bool {
+  shown = copy @game
+  @saved.read_again()
+  @can_move and @game == shown
+}
+
 // Every change to the game goes through here.
 fn change_game<R>(change: fn(edit Game) -> R) -> R {
   var next = copy @game
@@ -91,7 +99,7 @@ pub fn raise(id: Size, levels: Int) {
 
 fn movable_level(id: Size) -> Size? {
   level = try @tower.level_of(id)
-  if @can_move and @tower.is_movable(level) { level } else { none }
+  if prepare_move() and @tower.is_movable(level) { level } else { none }
 }
 
 fn play(next: Tower, moved_id: Size) {
@@ -102,16 +110,18 @@ fn play(next: Tower, moved_id: Size) {
 
 pub fn undo_move() {
   var earlier = copy @tower
-  if @can_move and @history.undo(edit earlier) { change_game((edit it) => it.rearrange(earlier)) }
+  if prepare_move() and @history.undo(edit earlier) {
+    change_game((edit it) => it.rearrange(earlier))
+  }
 }
 
 pub fn redo_move() {
   var later = copy @tower
-  if @can_move and @history.redo(edit later) { change_game((edit it) => it.rearrange(later)) }
+  if prepare_move() and @history.redo(edit later) { change_game((edit it) => it.rearrange(later)) }
 }
 
 pub fn take_hint() {
-  if not @can_move { return }
+  if not prepare_move() { return }
   before = copy @tower
   level = change_game((edit it) => it.take_hint()) else {
     @advice = "Everyone can get out already. Call the inspector!"
@@ -125,7 +135,7 @@ pub fn take_hint() {
 }
 
 pub fn call_inspector() {
-  if not @can_move { return }
+  if not prepare_move() { return }
   inspection.begin(@tower)
   seed = Random.below(1_000_000_000)
   change_game((edit it) => it.inspect(seed))

@@ -1,4 +1,4 @@
-import test_tabs { css, open_tab, wait }
+import test_tabs { BrowserTab, css, open_tab, wait }
 import ./player { figures, floor_order, free_names, inspect, solve_gatehouse, stranded_names }
 
 with test_tabs
@@ -31,6 +31,44 @@ test "a floor that's added in another tab shows here, and can't be undone away" 
   here.click("Move Plum down")
   wait(1s)
   expect floor_order(there) == ["Teal", "Plum", "Coral", "Lobby"] and not there.is_visible("Failed")
+}
+
+// Gives the tab a save without telling it, as happens to a tab that's frozen.
+fn save_unheard(tab: BrowserTab, from: BrowserTab) {
+  tab.store(:local, "progress", from.stored(:local, "progress"), is_heard: false)
+}
+
+test "a tab that missed a failed inspection catches up, and doesn't take the new floor away" {
+  set_time_limit(120s)
+  (here, there) = (open_tab("/"), open_tab("/", browser: "another"))
+  there.click("Call the inspector")
+  buttons = [
+    "Move Teal down", "Mirror Teal", "Undo", "Redo", "Hint", "Call the inspector", "Solve by eye",
+  ]
+  for button in buttons {
+    here.store(:local, "progress", none)
+    for step in ["Mirror Teal", "Mirror Teal", "Undo"] { here.click(step) }
+    expect figures(here) == ["3 floors", "3 moves"]
+
+    save_unheard(here, from: there)
+    here.click(button)
+    expect figures(here) == ["4 floors", "0 moves"] and here.is_disabled("Undo")
+    expect here.is_visible("Call the inspector")
+  }
+
+  here.click("Mirror Teal")
+  expect figures(here) == ["4 floors", "1 move"]
+}
+
+test "a tab that missed a pass doesn't take its stars away" {
+  (here, there) = (open_tab("/"), open_tab("/", browser: "another"))
+  solve_gatehouse(there)
+  inspect(there)
+  save_unheard(here, from: there)
+  here.click("All towers")
+  here.click("The Bobbin")
+  here.click("All towers")
+  expect here.count(css("[aria-label='The Gatehouse'] .earned")) == 2
 }
 
 test "a save that claims a certificate it hasn't earned is ignored" {
