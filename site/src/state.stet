@@ -30,6 +30,9 @@ live exits = routes_to(@floors, door)
 pub live everyone = residents.residents(@floors)
 pub live stranded = residents.stranded(@floors)
 
+// The list and the lights are worked out apart, and have to agree.
+tested claim @stranded == @everyone.filter(person => not @exits.has(person.home))
+
 pub live can_move = inspection.visit is none and not @game.is_passed
 pub live can_undo = @can_move and @history.can_undo()
 pub live can_redo = @can_move and @history.can_redo()

@@ -1,13 +1,14 @@
 // These play a tower of twelve floors on the page and on paper, and compare the two on every floor.
 // That's tall enough for the names of both the floors and the tenants to run out.
 import json
-import test_tabs { BrowserTab, css, open_blank_tab, wait }
+import test_tabs { BrowserTab, css, open_blank_tab, role, wait }
 import ./game { Game }
 import ./names { floor_name, tenant_name }
 import ./paper { Place, Sheet, flipped, sheet_of, survey, tenants_in, turned }
 import ./picture/camera { middle_of, project }
-import ./player { floor_order, free_names, stranded_names }
+import ./player { floor_order, free_names, inspect, stranded_names }
 import ./progress { Progress }
+import ./rules/grid
 import ./rules/tower { Tower }
 
 with test_tabs
@@ -157,4 +158,96 @@ test "a tall tower matches the paper one after a move at each level" {
 
     expect_page_to_match(tab, layers)
   }
+}
+
+fn expect_marked(tab: BrowserTab, kind: Str, places: [Place]) {
+  expect_just(tab, ".plan {kind}", places.map(place => {
+    at = "{place.cell.x * 40 - 80}.0 {place.cell.y * 40 - 80}.0"
+    ".plan {kind}[transform='translate({at})']"
+  }))
+}
+
+test "the plan of each floor matches the paper one" {
+  set_time_limit(120s)
+  game = each(tall_game(), solved_tall_game())
+  tab = open_game(game)
+  layers = on_paper(game.puzzle.tower)
+  places = places_in(layers)
+  for level, layer in layers {
+    tab.click(role(:img, "{floor_name(layer.id)} floor"))
+    here = places.filter(it => it.level == level)
+    expect tab.texts(css(".plan text")) == tenants_in(here).map(tenant_name)
+    expect_just(
+      tab,
+      ".plan .lit",
+      here
+        .filter(it => it.has_way_out)
+        .map(it => ".plan .lit[d^='M{it.cell.x * 40 - 100}.0 {it.cell.y * 40 - 100}.0L']"),
+    )
+    expect_marked(tab, ".mark-stair", here.filter(it => it.square.has_stair))
+    expect_marked(tab, ".mark-stair.joined", here.filter(it => it.leads_up))
+    expect_marked(tab, ".mark-opening", here.filter(it => it.square.has_opening))
+    expect_marked(tab, ".mark-opening.joined", here.filter(it => it.leads_down))
+
+    above = places.filter(it => it.level == level + 1 and it.square.has_opening)
+    below = places.filter(it => it.level == level - 1 and it.square.has_stair)
+    expect_marked(tab, ".mark-overhead", above.filter(it => not it.leads_down))
+    expect_marked(tab, ".mark-dead_end", below.filter(it => not it.leads_up))
+  }
+}
+
+// With its top floor turned, some of its tenants can get out and some can't.
+fn nearly_solved_game() -> Game {
+  var game = solved_tall_game()
+  var tower = copy game.puzzle.tower
+  tower.twist(height - 1, grid.clockwise)
+  game.rearrange(tower)
+  game
+}
+
+test "each tenant's line starts at their home, and reaches the door just if they have a way out" {
+  set_time_limit(120s)
+  game = nearly_solved_game()
+  tab = open_game(game)
+  for place in places_in(on_paper(game.puzzle.tower)) {
+    for name in place.square.tenants.map(tenant_name) {
+      tab.click(name)
+      path = tab.attribute(css(".trace .dashes"), "d") else ""
+      home = project(middle_of(place.cell), height: F64(place.level) * 196.0)
+      expect path.starts_with("M{home.text()}")
+        and path.ends_with("L-44.5 55.7") == place.has_way_out
+      expect tab.has_text(css(".sentence"), "{name} has no way out.") != place.has_way_out
+    }
+  }
+}
+
+test "a tall tower fails for just those who are stranded, and gets one more floor" {
+  set_time_limit(120s)
+  game = nearly_solved_game()
+  tab = open_game(game)
+  var layers = on_paper(game.puzzle.tower)
+  places = places_in(layers)
+  stranded = tenants_in(places.filter(it => not it.has_way_out))
+  free = tenants_in(places.filter(it => it.has_way_out))
+  expect stranded.size > 1 and free.size > 20
+
+  inspect(tab)
+  expect tab.is_visible("{stranded.size} tenants couldn't reach the street:")
+  expect tab.texts(css(".names")) == [stranded.map(tenant_name).join(", ")]
+  expect tab.count(css(".outside")) == free.size
+  expect tab.count(css(".crowd .stranded")) == stranded.size
+
+  tab.click("Back to work")
+  saved = json.decode<Progress>(tab.stored(:local, "progress") else "")
+  layers.push(Layer { id: height, sheet: sheet_of(saved.game.puzzle.tower.plans[height]) })
+  expect_page_to_match(tab, layers)
+  expect places_in(on_paper(saved.game.puzzle.solution)).all(it => it.has_way_out)
+}
+
+test "working by eye gives nothing away on any floor" {
+  tab = open_game(nearly_solved_game())
+  giveaways = [".room.lit", ".window.lit", ".cell.lit", ".figure.stranded", ".worry", ".roll li"]
+  expect giveaways.all(kind => tab.count(css(kind)) > 0)
+  tab.click("Solve by eye")
+  expect giveaways.all(kind => tab.count(css(kind)) == 0)
 }

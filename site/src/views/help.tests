@@ -1,5 +1,5 @@
 import test_tabs { css, open_tab }
-import ../player { figures, floor_order, stranded_names }
+import ../player { figures, floor_order, inspect, solve_gatehouse, stranded_names }
 
 with test_tabs
 
@@ -11,6 +11,8 @@ test "the first tower can be solved with the keys alone" {
   expect not stranded_names(tab).is_empty()
   tab.press("control+z")
   expect stranded_names(tab).is_empty()
+  tab.press("control+shift+z")
+  expect not stranded_names(tab).is_empty() and figures(tab) == ["3 floors", "6 moves"]
 }
 
 test "the keys stop at the top floor, and can't move the lobby" {
@@ -29,6 +31,17 @@ test "the keys move nothing during an inspection, or behind the help sheet" {
   tab.click("Call the inspector")
   for key in ["m", "shift+up"] { tab.press(key) }
   expect figures(tab) == ["3 floors", "0 moves"]
+}
+
+test "the keys can't undo or move a tower that has passed" {
+  tab = open_tab("/")
+  solve_gatehouse(tab)
+  inspect(tab)
+  tab.click("Admire it")
+  for key in ["control+z", "m", "right", "shift+down"] { tab.press(key) }
+  expect figures(tab) == ["3 floors", "3 moves"] and stranded_names(tab).is_empty()
+  tab.click("Next tower")
+  expect tab.is_visible("Pepper Mill")
 }
 
 test "while a floor is held by its handle, the arrows only carry it" {

@@ -39,6 +39,7 @@ test "undo and redo walk through the moves" {
   expect drawn(tab) == (2, 2, 2) and tab.is_disabled("Undo")
   for _ in 0..3 { tab.click("Redo") }
   expect drawn(tab) == (5, 0, 6) and tab.is_disabled("Redo")
+  expect figures(tab) == ["3 floors", "9 moves"]
 }
 
 test "a floor can be dragged to another level" {
