@@ -1,7 +1,7 @@
 // Everyone's walk toward the door, during an inspection.
 import ../rules/plan { Plan }
 import ../rules/residents { Resident, residents, walk }
-import ../rules/routes { Spot, door }
+import ../rules/routes { Spot, door, has_route }
 import ./camera { Ground, Point, half_side, middle_of, project, storey }
 import ./trail { Trail }
 import ./walls { slab_depth }
@@ -14,6 +14,12 @@ pub data Walker { person: Resident, trail: Trail, gets_out: Bool }
 pub data Procession { walkers: List<Walker>, pace: F64 }
 
 pub fn Procession.new(floors: [Plan]) -> Procession {
+  // Everybody sets off, and just those with a route out reach the street.
+  claim result.walkers.map(walker => walker.person) == residents(floors)
+  claim every walker in result.walkers {
+    walker.gets_out == has_route(floors, walker.person.home, door)
+  }
+
   var walkers = List<Walker>()
   var ends = List<Spot>()
   for person in residents(floors) {

@@ -5,7 +5,19 @@ import ./plan { Plan }
 import ./routes { Spot, door, has_route, is_route, routes_to }
 import ./tower { Tower }
 
+// Whether the lobby and this one floor, in any pose, leave someone at `home` with no route out.
+pub spec fn is_no_way_out(lobby: Plan, floor: Plan, home: Spot) -> Bool {
+  every pose in all_poses {
+    not has_route([lobby.posed(grid.upright), floor.posed(pose)], home, door)
+  }
+}
+
 pub fn has_climber(plans: [Plan]) -> Bool {
+  claim result
+    == (plans.size > 1 and plans[0].tenants.size > 0 and every id in 1..plans.size {
+      is_no_way_out(plans[0], plans[id], Spot { level: 0, cell: plans[0].tenants[0].home })
+    })
+
   lobby = plans.first() else return false
   climber = lobby.tenants.first() else return false
   plans.size > 1 and not has_short_cut(plans, Spot { level: 0, cell: climber.home })
@@ -13,11 +25,7 @@ pub fn has_climber(plans: [Plan]) -> Bool {
 
 fn has_short_cut(plans: [Plan], home: Spot) -> Bool {
   require plans.size > 0
-  claim result or every id in 1..plans.size {
-    every pose in all_poses {
-      not has_route([plans[0].posed(grid.upright), plans[id].posed(pose)], home, door)
-    }
-  }
+  claim result != every id in 1..plans.size { is_no_way_out(plans[0], plans[id], home) }
 
   lobby = plans[0].posed(grid.upright)
   for id in 1..plans.size {

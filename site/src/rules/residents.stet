@@ -66,6 +66,14 @@ pub fn walk(floors: [Plan], start: Spot) -> List<Spot> {
   claim result.size > 0 and is_route(floors, result, start, result[result.size - 1])
   claim (result.last() == door) == has_route(floors, start, door)
 
+  // Nowhere that they could have gone is lower, or is as low and nearer to the door.
+  spec end = result[result.size - 1]
+  claim end == door or every spot: Spot {
+    if has_route(floors, spot, start) {
+      (end.level, end.cell.distance_to(door.cell)) <= (spot.level, spot.cell.distance_to(door.cell))
+    }
+  }
+
   if routes_to(floors, door).get(start) is some(route) { return route }
   within_reach = routes_to(floors, start).keys()
   nearest = within_reach.min_by(spot => (spot.level, spot.cell.distance_to(door.cell))) else start
@@ -75,6 +83,9 @@ pub fn walk(floors: [Plan], start: Spot) -> List<Spot> {
 pub data Flights { up: Size, down: Size }
 
 pub fn flights_in(route: [Spot]) -> Flights {
+  claim result.up == range_list(1, route.size).count(i => route[i].level > route[i - 1].level)
+  claim result.down == range_list(1, route.size).count(i => route[i].level < route[i - 1].level)
+
   var flights = Flights { up: 0, down: 0 }
   for i in 1..route.size {
     if route[i].level > route[i - 1].level { flights.up += 1 }
