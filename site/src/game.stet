@@ -3,6 +3,7 @@ import json { Json }
 import ./design/architect { Brief, Height, design }
 import ./design/commissions { Number, commissions }
 import ./design/extension
+import ./rules/attic { has_roof_stair, reaches_roof }
 import ./rules/puzzle { Puzzle, is_solved }
 import ./rules/tower { Tower }
 
@@ -18,6 +19,9 @@ pub type Game {
 }
   // Only a tower that everyone can leave has a certificate.
   claim if @is_passed { is_solved(@puzzle.tower) }
+  // There's always somewhere to build the next floor.
+  claim has_roof_stair(@puzzle.solution.floors())
+  claim reaches_roof(@puzzle.solution.floors())
   // No floor is ever taken away again, and no star that's been lost comes back.
   claim every method {
     @puzzle.tower.plans.starts_with(old @puzzle.tower.plans)
@@ -99,7 +103,7 @@ pub fn Game.inspect(edit self, seed: Int) {
       and self == Game { ..old self, puzzle: @puzzle, failures: old @failures + 1 }
   }
 
-  claim @puzzle.tower.height() <= old @puzzle.tower.height() + 1
+  claim if not @is_passed { @puzzle.tower.height() == old @puzzle.tower.height() + 1 }
   claim @puzzle.tower.stack.starts_with(old @puzzle.tower.stack)
   claim @puzzle.tower.plans.starts_with(old @puzzle.tower.plans)
 

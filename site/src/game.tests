@@ -50,3 +50,13 @@ test "the stranded list matches a model on paper, whatever is played" (
 
   expect left_behind(game.puzzle.solution.floors().map(sheet_of)).is_empty()
 }
+
+test "a saved game that could be solved, but never built on, isn't read" {
+  // These are Coral's stairs, and Coral belongs on top.
+  stairs = `"stairs":[{"x":3,"y":0},{"x":4,"y":1}]`
+  game = Game(0)
+  expect json.try_decode<Game>(json.encode(game)) == game
+  expect json.try_decode<Game>(json.encode(game).replace(stairs, `"stairs":[]`)) is none
+  expect json.try_decode<Puzzle>(json.encode(game.puzzle).replace(stairs, `"stairs":[]`))
+    is not none
+}

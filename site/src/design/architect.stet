@@ -1,5 +1,6 @@
 // Designs new puzzles. It only proposes them, and `Puzzle.of` decides whether they can be solved.
 import random { Rng }
+import ../rules/attic { has_roof_stair, reaches_roof }
 import ../rules/grid { Cell }
 import ../rules/plan { Plan }
 import ../rules/puzzle { Puzzle }
@@ -15,10 +16,13 @@ pub type Height = Int where it >= 3
 pub data Brief { height: Height, three_room_floors: Size = 0, decoys: Size = 0 }
 
 pub fn design(brief: Brief, seed: Int) -> Puzzle {
+  claim reaches_roof(result.solution.floors())
+
   var rng = random.new(seed)
   loop {
     floors = draft(edit rng, brief)
     puzzle = scramble(edit rng, floors) else continue
+    if not has_roof_stair(puzzle.solution.floors()) { continue }
 
     // A puzzle that starts half solved is no fun.
     start = puzzle.tower.floors()

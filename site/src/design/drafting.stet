@@ -6,7 +6,6 @@ import ../rules/routes { door }
 
 // Each word is a row of cells, and each letter is a room.
 const partitions: List<Text> = [
-  "aaaaa aaaaa aaaaa aaaaa aaaaa",
   "aabbb aabbb aabbb aabbb aabbb",
   "aaabb aaabb aaabb bbbbb bbbbb",
   "aabbb aabbb aaabb aaabb aaabb",
@@ -55,6 +54,7 @@ pub fn clear_site(edit rng: Rng, plan: Plan) -> Cell? {
 pub fn move_in(edit plan: Plan, first_id: Size, is_lobby: Bool = false) {
   require plan.tenants.is_empty()
   claim every i, tenant in plan.tenants { tenant.id == first_id + i }
+  claim plan == Plan { ..old plan, tenants: plan.tenants }
 
   for room in 0..room_count(plan) {
     if is_lobby and plan.room_at(door.cell) == room { continue }
@@ -71,6 +71,9 @@ pub fn move_in(edit plan: Plan, first_id: Size, is_lobby: Bool = false) {
 
 // The top floor gets stairs like any other, or it would be plain which floor belongs there.
 pub fn add_roof_stairs(edit rng: Rng, edit plan: Plan) {
+  claim plan == Plan { ..old plan, stairs: plan.stairs }
+  claim if plan.openings.size == 1 { plan.stairs.size > 0 }
+
   for _ in 0..2 {
     if clear_site(edit rng, plan) is some(cell) { plan.stairs.push(cell) }
   }

@@ -2,7 +2,7 @@
 // down on the other side. That holds if no floor, in any pose, is a way out for them by itself.
 import ./grid { Pose, all_poses }
 import ./plan { Plan }
-import ./routes { Spot, door, has_route, is_route, routes_to }
+import ./routes { Route, Spot, door, has_route, is_a_route, is_route, routes_to }
 import ./tower { Tower }
 
 // Whether the lobby and this one floor, in any pose, leave someone at `home` with no route out.
@@ -12,11 +12,19 @@ pub spec fn is_no_way_out(lobby: Plan, floor: Plan, home: Spot) -> Bool {
   }
 }
 
+// Where the lobby's first tenant lives.
+pub spec fn climber_home(plans: [Plan]) -> Spot {
+  Spot { level: 0, cell: plans[0].tenants[0].home }
+}
+
+pub spec fn needs_climb(plans: [Plan]) -> Bool {
+  plans.size > 1
+    and plans[0].tenants.size > 0
+    and every id in 1..plans.size { is_no_way_out(plans[0], plans[id], climber_home(plans)) }
+}
+
 pub fn has_climber(plans: [Plan]) -> Bool {
-  claim result
-    == (plans.size > 1 and plans[0].tenants.size > 0 and every id in 1..plans.size {
-      is_no_way_out(plans[0], plans[id], Spot { level: 0, cell: plans[0].tenants[0].home })
-    })
+  claim result == needs_climb(plans)
 
   lobby = plans.first() else return false
   climber = lobby.tenants.first() else return false
@@ -39,7 +47,7 @@ fn has_short_cut(plans: [Plan], home: Spot) -> Bool {
 
 // However the floors are arranged, each of that tenant's routes out comes up to the second floor.
 pub proof fn always_climbs(tower: Tower, route: List<Spot>) {
-  require has_climber(tower.plans)
+  require needs_climb(tower.plans)
   require is_route(
     tower.floors(),
     route,
@@ -58,4 +66,6 @@ pub proof fn always_climbs(tower: Tower, route: List<Spot>) {
   prove if every spot in route { spot.level < 2 } {
     is_route([floors[0], floors[1]], route, home, door)
   }
+
+  is_a_route([floors[0], floors[1]], Route { spots: route }, home, door)
 }

@@ -1,13 +1,11 @@
 // The player's tower, together with an arrangement of the same floors that lets everyone out.
 import json { Json }
-import ./climb { has_climber }
-import ./residents { residents, stranded }
-import ./routes { door, has_route }
+import ./climb { has_climber, needs_climb }
+import ./residents { all_get_out, stranded }
 import ./tower { Tower }
 
 pub fn is_solved(tower: Tower) -> Bool {
-  claim result
-    == every person in residents(tower.floors()) { has_route(tower.floors(), person.home, door) }
+  claim result == all_get_out(tower.floors())
 
   stranded(tower.floors()).is_empty()
 }
@@ -16,6 +14,8 @@ pub type Puzzle { pub readonly tower: Tower, pub readonly solution: Tower }
   // A complete solution always exists.
   claim @solution.plans == @tower.plans and is_solved(@solution)
   claim has_climber(@solution.plans)
+  // This is what those checks mean. They're how a save is tested, and this is what proofs use.
+  claim all_get_out(@solution.floors()) and needs_climb(@solution.plans)
 
 pub Puzzle is Json
 
@@ -42,7 +42,7 @@ pub fn Puzzle.grow(edit self, taller: Tower) -> Bool {
       and taller.plans.starts_with(old @tower.plans)
       and is_solved(taller)
       and has_climber(taller.plans))
-  claim if not result { self == old self }
+  claim if result { @solution == taller } else { self == old self }
 
   // The new floor goes on the top, and the player's work stays as it was.
   claim if result {

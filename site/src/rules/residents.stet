@@ -14,6 +14,12 @@ spec fn is_among(tenants: [Tenant], person: Resident) -> Bool {
   any tenant in tenants { tenant.id == person.id and tenant.home == person.home.cell }
 }
 
+pub spec fn all_get_out(floors: [Plan]) -> Bool {
+  every person: Resident {
+    if lives_in(floors, person) { has_route(floors, person.home, door) }
+  }
+}
+
 // Everyone in the tower, from the ground up.
 pub fn residents(floors: [Plan]) -> List<Resident> {
   claim every person: Resident { result.has(person) == lives_in(floors, person) }

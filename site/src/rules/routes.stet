@@ -38,8 +38,15 @@ pub spec fn is_route(floors: [Plan], route: [Spot], start: Spot, goal: Spot) -> 
     and every i in 1..route.size { is_step(floors, route[i - 1], route[i]) }
 }
 
+// Unlike a list in the running program, this has no limit on its length.
+pub spec data Route { spots: List<Spot> }
+
 pub spec fn has_route(floors: [Plan], start: Spot, goal: Spot) -> Bool {
-  any route: List<Spot> { is_route(floors, route, start, goal) }
+  any route: Route { is_route(floors, route.spots, start, goal) }
+}
+
+pub proof fn is_a_route(floors: [Plan], route: Route, start: Spot, goal: Spot) {
+  claim if is_route(floors, route.spots, start, goal) { has_route(floors, start, goal) }
 }
 
 // Whether a stair in this cell meets an opening above it.
@@ -70,19 +77,27 @@ fn steps_from(floors: [Plan], spot: Spot) -> List<Spot> {
 pub fn routes_to(floors: [Plan], goal: Spot) -> Map<Spot, List<Spot>> {
   claim every start, route in result { is_route(floors, route, start, goal) }
   claim every start: Spot { result.has(start) == has_route(floors, start, goal) }
+  claim terminates
 
   var routes = Map<Spot, List<Spot>>()
   routes[goal] = [goal]
   var frontier = Deque<Spot>()
   frontier.push_back(goal)
   while frontier.pop_front() is some(spot) {
+    // Each spot joins the frontier once, and leaves it once.
+    decreases most_spots(floors) - routes.size + frontier.size
+    invariant routes.size <= most_spots(floors)
+    invariant every known, _ in routes { known == goal or 0 <= known.level < floors.size }
     invariant routes.has(goal) and every waiting in frontier.items() { routes.has(waiting) }
     invariant every known, _ in routes {
       frontier.items().has(known) or is_explored(floors, routes, known)
     }
 
     steps = steps_from(floors, spot)
+    spec done = routes.size - frontier.size
     for i, next in steps {
+      invariant routes.size - frontier.size == done
+      invariant every known, _ in routes { known == goal or 0 <= known.level < floors.size }
       invariant routes.has(spot) and every waiting in frontier.items() { routes.has(waiting) }
       invariant routes.has(goal) and every step in steps[..i] { routes.has(step) }
       invariant every known, _ in routes {
@@ -93,18 +108,36 @@ pub fn routes_to(floors: [Plan], goal: Spot) -> Map<Spot, List<Spot>> {
       routes[next] = [next] + routes[spot]
       frontier.push_back(next)
     }
+
+    proof pigeonhole_in_range(
+      routes.keys(),
+      known => if known == goal {
+        0
+      } else {
+        1 + 25 * known.level + 5 * known.cell.y + known.cell.x
+      },
+      0,
+      most_spots(floors),
+    )
   }
 
   prove every start: Spot {
-    every route: List<Spot> {
-      if is_route(floors, route, start, goal) { routes.has(start) }
+    every route: Route {
+      if is_route(floors, route.spots, start, goal) { routes.has(start) }
     }
   } by {
-    misses_nothing(floors, routes, route, start, goal)
+    misses_nothing(floors, routes, route.spots, start, goal)
+  }
+
+  prove every start, route in routes { has_route(floors, start, goal) } by {
+    is_a_route(floors, Route { spots: route }, start, goal)
   }
 
   routes
 }
+
+// The goal may be outside the tower.
+spec fn most_spots(floors: [Plan]) -> Int { 1 + 25 * floors.size }
 
 spec fn is_explored(floors: [Plan], routes: Map<Spot, List<Spot>>, spot: Spot) -> Bool {
   every next: Spot {

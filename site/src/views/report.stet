@@ -37,13 +37,11 @@ view Notice() {
   <h2 class="stamp failed">"Failed"</h2>
   <p>"{stranded.size.with_noun("tenant", "tenants")} couldn't reach the street:"</p>
   <p class="names">{stranded.join(", ")}</p>
-  <p class="order">
-    if state.new_floor is some(id) {
+  if state.new_floor is some(id) {
+    <p class="order">
       "By order, the tower gets one more floor, named {floor_name(id)}. It's delivered to the top, but may belong lower down. There's still a way to get everyone out."
-    } else {
-      "No new floor would leave the tower solvable, so you're let off with a warning."
-    }
-  </p>
+    </p>
+  }
   <footer>
     <button class="primary" autofocus on.click={state.close_report()}>"Back to work"</button>
   </footer>
