@@ -19,7 +19,7 @@ pub type Game {
 }
   // Only a tower that everyone can leave has a certificate.
   claim if @is_passed { is_solved(@puzzle.tower) }
-  // There's always somewhere to build the next floor.
+  // There's always somewhere to build the next floor. A save is tested by the first of these.
   claim has_roof_stair(@puzzle.solution.floors())
   claim reaches_roof(@puzzle.solution.floors())
   // No floor is ever taken away again, and no star that's been lost comes back.

@@ -64,6 +64,8 @@ fn with_attic(edit rng: Rng, solution: Tower) -> Tower {
   var plan = Plan { rooms: List.filled(side * side, u8(0)), openings: [opening] }
   add_roof_stairs(edit rng, edit plan)
   taller = slide_in(edit rng, solution, plan, top + 1)
+
+  // What was built is an attic, on top of the same floors.
   prove taller.floors().starts_with(solution.floors())
   prove is_one_room(taller.floors()[top + 1])
   prove taller.floors()[top + 1].openings.has(opening)

@@ -38,8 +38,7 @@ pub spec fn has_one_opening(floor: Plan) -> Bool {
 
 // Everyone who could get out still can, and so can anyone in the attic.
 pub proof fn lets_everyone_out(floors: [Plan], taller: [Plan]) {
-  require floors.size > 0 and taller.size == floors.size + 1 and taller.starts_with(floors)
-  require floors[floors.size - 1].stairs.size > 0 and has_route(floors, roof_stair(floors), door)
+  require reaches_roof(floors) and taller.size == floors.size + 1 and taller.starts_with(floors)
   require is_one_room(taller[floors.size])
     and taller[floors.size].openings.has(roof_stair(floors).cell)
   claim every start: Spot {
@@ -50,18 +49,13 @@ pub proof fn lets_everyone_out(floors: [Plan], taller: [Plan]) {
 
   foot = roof_stair(floors)
   head = Spot { level: floors.size, cell: foot.cell }
-  keeps_routes(floors, taller, foot)
   step_first(taller, head, foot)
   prove every start: Spot {
     if start.level == floors.size or has_route(floors, start, door) {
       has_route(taller, start, door)
     }
   } by {
-    if start.level == floors.size {
-      crosses_room(taller, start, head)
-    } else {
-      keeps_routes(floors, taller, start)
-    }
+    if start.level == floors.size { crosses_room(taller, start, head) }
   }
 }
 
@@ -81,6 +75,7 @@ pub proof fn keeps_climb(plans: [Plan], taller: [Plan]) {
   }
 }
 
+// A floor with one opening gives no way out that the lobby lacks.
 proof fn leads_nowhere(lobby: Plan, other: Plan, attic: Plan, home: Spot) {
   require home.level == 0 and has_one_opening(attic) and not has_route([lobby, other], home, door)
   claim not has_route([lobby, attic], home, door)
@@ -92,6 +87,7 @@ proof fn leads_nowhere(lobby: Plan, other: Plan, attic: Plan, home: Spot) {
   }
 }
 
+// One step from a spot that has a way out, there's a way out too.
 proof fn step_first(floors: [Plan], from: Spot, next: Spot) {
   require is_step(floors, from, next) and has_route(floors, next, door)
   claim has_route(floors, from, door)
@@ -100,16 +96,6 @@ proof fn step_first(floors: [Plan], from: Spot, next: Spot) {
     if is_route(floors, route.spots, next, door) { has_route(floors, from, door) }
   } by {
     is_a_route(floors, Route { spots: [from] + route.spots }, from, door)
-  }
-}
-
-// A floor on top takes nobody's route away.
-proof fn keeps_routes(floors: [Plan], taller: [Plan], start: Spot) {
-  require taller.starts_with(floors) and has_route(floors, start, door)
-  claim has_route(taller, start, door)
-
-  prove every route: Route {
-    if is_route(floors, route.spots, start, door) { is_route(taller, route.spots, start, door) }
   }
 }
 
@@ -141,9 +127,7 @@ proof fn is_no_short_cut(lobby: Plan, attic: Plan, opening: Cell, other: Plan, r
   require route.size > 0 and is_route([lobby, attic], route, route[0], door)
   claim has_route([lobby, other], below(route[0], opening), door)
 
-  if route.size == 1 {
-    is_a_route([lobby, other], Route { spots: [door] }, door, door)
-  } else {
+  if route.size > 1 {
     is_no_short_cut(lobby, attic, opening, other, route[1..])
     if route[0].level == 0 and route[1].level == 0 {
       step_first([lobby, other], route[0], route[1])

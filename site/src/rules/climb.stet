@@ -2,7 +2,7 @@
 // down on the other side. That holds if no floor, in any pose, is a way out for them by itself.
 import ./grid { Pose, all_poses }
 import ./plan { Plan }
-import ./routes { Route, Spot, door, has_route, is_a_route, is_route, routes_to }
+import ./routes { Spot, door, has_route, is_route, routes_to }
 import ./tower { Tower }
 
 // Whether the lobby and this one floor, in any pose, leave someone at `home` with no route out.
@@ -57,15 +57,11 @@ pub proof fn always_climbs(tower: Tower, route: List<Spot>) {
   claim any spot in route { spot.level >= 2 }
 
   spec floors = tower.floors()
-  spec first = tower.stack[1]
   spec home = route[0]
-  prove all_poses[first.pose.turns + if first.pose.is_mirrored { 4 } else { 0 }] == first.pose
 
   // The two lowest floors are no way out by themselves, but a route that stayed low would be one.
   prove not has_route([floors[0], floors[1]], home, door)
   prove if every spot in route { spot.level < 2 } {
     is_route([floors[0], floors[1]], route, home, door)
   }
-
-  is_a_route([floors[0], floors[1]], Route { spots: route }, home, door)
 }

@@ -78,7 +78,5 @@ pub fn Puzzle.hint(self) -> Hint? {
 
   var tower = copy @tower
   tower.put(level, @solution.stack[level])
-  prove tower.stack[..level] == @tower.stack[..level]
-  prove tower.stack[level] == @solution.stack[level]
   Hint { tower, level }
 }

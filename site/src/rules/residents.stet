@@ -28,9 +28,6 @@ pub fn residents(floors: [Plan]) -> List<Resident> {
   var found = List<Resident>()
   for level, floor in floors {
     invariant if have_distinct_ids(floors) { found.all_distinct(person => person.id) }
-    invariant every person: Resident {
-      found.has(person) == (person.home.level < level and lives_in(floors, person))
-    }
 
     for i, tenant in floor.tenants {
       invariant if have_distinct_ids(floors) { found.all_distinct(person => person.id) }
@@ -38,10 +35,6 @@ pub fn residents(floors: [Plan]) -> List<Resident> {
         found.has(person)
           == ((person.home.level < level and lives_in(floors, person))
             or (person.home.level == level and is_among(floor.tenants[..i], person)))
-      }
-
-      prove if have_distinct_ids(floors) {
-        every person in found { person.id != tenant.id }
       }
 
       found.push(Resident { id: tenant.id, home: Spot { level, cell: tenant.home } })

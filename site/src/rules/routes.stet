@@ -1,6 +1,6 @@
 // Where a person can walk. `is_step` and `is_route` say what that means, and the rest of this file
 // is proved against them.
-import ./grid { Cell }
+import ./grid { Cell, side }
 import ./plan { Plan }
 
 // A place to stand. The lobby is level 0.
@@ -109,16 +109,7 @@ pub fn routes_to(floors: [Plan], goal: Spot) -> Map<Spot, List<Spot>> {
       frontier.push_back(next)
     }
 
-    proof pigeonhole_in_range(
-      routes.keys(),
-      known => if known == goal {
-        0
-      } else {
-        1 + 25 * known.level + 5 * known.cell.y + known.cell.x
-      },
-      0,
-      most_spots(floors),
-    )
+    proof pigeonhole_in_range(routes.keys(), known => number_of(known, goal), 0, most_spots(floors))
   }
 
   prove every start: Spot {
@@ -136,8 +127,13 @@ pub fn routes_to(floors: [Plan], goal: Spot) -> Map<Spot, List<Spot>> {
   routes
 }
 
-// The goal may be outside the tower.
-spec fn most_spots(floors: [Plan]) -> Int { 1 + 25 * floors.size }
+// The search ends because each spot that it meets has a number of its own, below a limit. The goal
+// is counted apart, since it may be outside the tower.
+spec fn number_of(spot: Spot, goal: Spot) -> Int {
+  if spot == goal { 0 } else { 1 + side * side * spot.level + spot.cell.index() }
+}
+
+spec fn most_spots(floors: [Plan]) -> Int { 1 + side * side * floors.size }
 
 spec fn is_explored(floors: [Plan], routes: Map<Spot, List<Spot>>, spot: Spot) -> Bool {
   every next: Spot {
