@@ -160,6 +160,41 @@ test "a tall tower matches the paper one after a move at each level" {
   }
 }
 
+test "a floor of a tall tower is dropped at the level that it's carried to" {
+  set_time_limit(120s)
+  game = solved_tall_game()
+  tab = open_game(game)
+  var layers = on_paper(game.puzzle.tower)
+  tab.press_in("Move {floor_name(layers[9].id)}", "space")
+  for key in ["down", "down", "down", "space"] { tab.press(key) }
+  layers.insert(6, layers.remove(9))
+  expect_page_to_match(tab, layers)
+}
+
+// The plan has twenty outer walls, and one wherever two rooms meet, drawn from either end.
+fn expect_walls(tab: BrowserTab, layer: Layer) {
+  var walls = List<(Text, Text)>()
+  for y, row in layer.sheet {
+    for x, square in row {
+      corner = plan_corner(x, y)
+      if x > 0 and row[x - 1].room != square.room { walls.push((corner, plan_corner(x, y + 1))) }
+      if y > 0 and layer.sheet[y - 1][x].room != square.room {
+        walls.push((corner, plan_corner(x + 1, y)))
+      }
+    }
+  }
+
+  path = tab.attribute(css(".plan .walls"), "d") else ""
+  expect path.bytes.count(byte => byte == 'M') == 20 + walls.size
+  for (a, b) in walls {
+    expect path.contains("M{a}L{b}") or path.contains("M{b}L{a}")
+  }
+
+  expect tab.count(css("#floor-{layer.id} .face")) == 20 + walls.size
+}
+
+fn plan_corner(x: Int, y: Int) -> Text { "{x * 40 - 100}.0 {y * 40 - 100}.0" }
+
 fn expect_marked(tab: BrowserTab, kind: Str, places: [Place]) {
   expect_just(tab, ".plan {kind}", places.map(place => {
     at = "{place.cell.x * 40 - 80}.0 {place.cell.y * 40 - 80}.0"
@@ -182,8 +217,9 @@ test "the plan of each floor matches the paper one" {
       ".plan .lit",
       here
         .filter(it => it.has_way_out)
-        .map(it => ".plan .lit[d^='M{it.cell.x * 40 - 100}.0 {it.cell.y * 40 - 100}.0L']"),
+        .map(it => ".plan .lit[d^='M{plan_corner(it.cell.x, it.cell.y)}L']"),
     )
+    expect_walls(tab, layer)
     expect_marked(tab, ".mark-stair", here.filter(it => it.square.has_stair))
     expect_marked(tab, ".mark-stair.joined", here.filter(it => it.leads_up))
     expect_marked(tab, ".mark-opening", here.filter(it => it.square.has_opening))
@@ -205,6 +241,16 @@ fn nearly_solved_game() -> Game {
   game
 }
 
+// How many more flights the sentence says that someone goes down than up.
+fn net_descent(sentence: Str) -> Int {
+  number_after(sentence, "goes down ") - number_after(sentence, "climbs ")
+}
+
+fn number_after(sentence: Str, words: Str) -> Int {
+  (_, some(rest)) = sentence.cut_text(words) else return 0
+  rest.replace(".", " ").cut(' ').0.to_int() else panic("no number follows")
+}
+
 test "each tenant's line starts at their home, and reaches the door just if they have a way out" {
   set_time_limit(120s)
   game = nearly_solved_game()
@@ -217,6 +263,9 @@ test "each tenant's line starts at their home, and reaches the door just if they
       expect path.starts_with("M{home.text()}")
         and path.ends_with("L-44.5 55.7") == place.has_way_out
       expect tab.has_text(css(".sentence"), "{name} has no way out.") != place.has_way_out
+      if place.has_way_out {
+        expect net_descent(tab.texts(css(".sentence"))[0]) == place.level
+      }
     }
   }
 }

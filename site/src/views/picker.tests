@@ -31,6 +31,15 @@ test "leaving a tower that's been worked on asks first" {
   expect tab.is_disabled("Undo")
 }
 
+test "a failed inspection counts as work, even with no move made" {
+  tab = open_tab("/")
+  inspect(tab)
+  tab.click("Back to work")
+  tab.click("All towers")
+  tab.click("The Gatehouse")
+  expect tab.is_visible("Give up on The Gatehouse?")
+}
+
 test "another tower can be chosen in the middle of an inspection" {
   tab = open_tab("/")
   solve_gatehouse(tab)
