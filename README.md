@@ -6,6 +6,7 @@ them go. If anyone is stranded, you get one more floor.
 
     stet run --watch    # serves it at http://127.0.0.1:8080, and needs Node 22.15 or later
     stet test           # some of the tests need Chromium
+    stet prove          # proves the claims
     stet release        # writes the site to site/dist
 
 It's written in Stet, whose pages are experimental. It has only been tried in Chromium.
@@ -22,32 +23,61 @@ It's written in Stet, whose pages are experimental. It has only been tried in Ch
   hides who's stranded from your first move until the inspector comes.
 - A new floor arrives on top, but may belong at any level. It can't be undone, and a reload doesn't
   escape it. Undo and Redo count as moves.
-- The browser keeps your stars and the one game that you're playing.
+- The browser keeps your stars and the one game that you're playing. If a tab has missed a change
+  that was made in another, your next move there only brings it up to date.
 
 ## The rules it keeps
 
-These are proved, for every tower, of the calls that return:
+### Proved
+
+These hold for a tower of any height, whenever the call returns.
 
 | Rule | Where, in site/src |
 |-|-|
 | A stair connects just when there's an opening in the same cell of the next floor. | rules/routes.stet |
-| The stranded list holds precisely the tenants who have no route out. | rules/residents.stet |
-| The route that a tenant is given never goes through a wall or a ceiling, and it ends at the door just when they have a way out. | rules/residents.stet |
-| Every puzzle has an arrangement of its floors that lets everyone out. A new floor is checked for that before it's added, and a saved game when it's read. | rules/puzzle.stet |
-| However the floors are arranged, a tenant in the lobby can't get out without going up to the second floor above it. Each new puzzle and floor is checked for that too. | rules/climb.stet |
-| An inspection passes just when everyone has a route out. A failure adds at most one floor, and leaves the others as they were. | game.stet |
-| A floor's walls, stairs, openings and tenants turn together. No move loses or doubles a floor, or moves the lobby. | rules/plan.stet, rules/tower.stet |
-| After a hint, more floors agree with the solution, counting up from the ground. | rules/puzzle.stet |
+| The stranded list holds precisely the tenants who have no route out, and the search for routes always ends. | rules/residents.stet, rules/routes.stet |
+| No two tenants have the same id, and nobody is listed twice. | rules/tower.stet, rules/residents.stet |
+| The rules are given each floor at its own level and in its own pose. Its walls, stairs, openings and tenants move together. | rules/tower.stet, rules/plan.stet |
+| A turn or a mirror goes the way it's named, however the floor lay before. No move loses or doubles a floor, or moves the lobby. | rules/grid.stet, rules/tower.stet |
+| Every puzzle has an arrangement of its floors that lets everyone out. | rules/puzzle.stet |
+| However the floors are arranged, a tenant in the lobby can't get out without going up to the second floor above it. | rules/climb.stet |
+| A tenant's route never goes through a wall or a ceiling, and it ends at the door just when they have a way out. Otherwise it ends as low as they can get, and then as near the door. | rules/residents.stet |
+| An inspection sends every tenant walking, and counts as out just those who have a route. | picture/procession.stet |
+| An inspection passes just when everyone has a route out. A failure adds exactly one floor, on top, and leaves the others as they were. | game.stet, design/extension.stet, rules/attic.stet |
+| A game never loses a floor, and doesn't change once it has passed. | game.stet |
+| After a hint, more floors agree with the solution, counting up from the ground. | rules/puzzle.stet, game.stet |
+| A game starts with three stars. A failure, a hint, and showing the stranded list between the first move and the pass each cost their own. Nothing else costs one, and none comes back. | game.stet, progress.stet |
+| A pass raises its own tower's record, if it's better, and changes no other. No record is ever lowered or dropped. | progress.stet |
 
-These are only tested:
+The proofs stop at those values. They don't cover the page's handlers, or anything that it draws.
 
-- That a new puzzle is always found, and that a failed inspection always finds a floor to add. If
-  it didn't, the report would say so and the tower would stay as it was.
+### Checked as it runs
+
+- New puzzles and floors are drawn up at random, and each is checked before it's used: that it can
+  be solved, that it needs the climb, and that a stair leads to its roof. If 200 floors are refused,
+  a one-room attic is added, which is proved to pass those checks.
+- A save gets the same checks when it's read. So do its floors, its tenants' ids and any
+  certificate. One that fails is ignored, stars and all. Its counts and stars are taken on trust.
+- Each move is checked to keep the same floors, to leave the lobby alone, and to come before the
+  pass.
+
+### Only tested
+
+- That the page shows what the rules work out. A tower of twelve floors is played on the page and
+  in a model that shares no code with the rules. The two are compared on every floor: the lists,
+  stairs, crosses, openings, walls, lights, plans, routes' ends and the inspector's report. After
+  each event in a page test, the stranded list is also compared with the search that lights the
+  rooms.
+- That each button, key and drag makes its move, that Undo and Redo work, and that solving by eye
+  hides who's stranded.
+- That the game and the stars are saved, that a save from the first version is still read, and that
+  neither a reload nor a second tab takes a new floor away. A browser has no lock on its storage, so
+  of two saves that are milliseconds apart, one can still be lost.
+- That a new puzzle is always found, is as tall as was asked, and starts with at most one tenant
+  able to get out. That a new floor has tenants, and may belong at any level.
 - That each of the twelve towers has exactly one solution, by a search of its arrangements. A random
   tower may have several, and so may one that has grown.
-- That a turn goes the way its button says, and that the rules are given the floors as they lie.
-  Random games are compared with a model that shares no code with the rules.
-- All that the page draws and says, its controls, the stars and the saving.
+- The names, the animation and the layout.
 
 ## The code
 
@@ -58,6 +88,7 @@ These are only tested:
 | picture/ | The geometry of the exploded view |
 | game.stet, progress.stet | One game, and what's saved |
 | state.stet, attention.stet, inspection.stet | The page's vars |
+| paper.tests | The model that the tests compare the rules and the page with |
 | views/ | The markup, with a style sheet for each file |
 
 The page uses Stet's look, icons, dialog, shortcuts and tooltips, extra/sortable and extra/undo. It
