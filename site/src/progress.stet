@@ -1,7 +1,7 @@
 // All that's kept between visits.
 import json { Json }
 import ./design/commissions { Number }
-import ./game { Game }
+import ./game { Game, Merit }
 
 // The most stars that a tower in the street has passed with.
 pub data Record { number: Number, stars: Size }
@@ -64,7 +64,11 @@ pub fn Progress.show_stranded(edit self, shows_stranded: Bool) {
 fn as_watched(take game: Game, shows_stranded: Bool) -> Game {
   spec was = old game
   claim if shows_stranded and was.moves > 0 and not was.is_passed {
-    not result.has(:by_eye) and result.puzzle == was.puzzle
+    (every merit: Merit { result.has(merit) == (was.has(merit) and merit != :by_eye) })
+      and result.puzzle == was.puzzle
+      and result.moves == was.moves
+      and result.number == was.number
+      and not result.is_passed
   } else {
     result == was
   }
