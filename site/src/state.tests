@@ -71,6 +71,62 @@ test "a tab that missed a pass doesn't take its stars away" {
   expect here.count(css("[aria-label='The Gatehouse'] .earned")) == 2
 }
 
+test "a tab that missed another's moves asks before it gives them up" {
+  (here, there) = (open_tab("/"), open_tab("/", browser: "another"))
+  there.click("Mirror Teal")
+  there.click("Call the inspector")
+  save_unheard(here, from: there)
+  here.click("All towers")
+  here.click("The Bobbin")
+  expect here.is_visible("Give up on The Gatehouse?")
+  here.click("Keep working")
+  expect figures(here) == ["4 floors", "1 move"]
+}
+
+test "an old certificate's Next tower doesn't replace the game that's been begun since" {
+  (here, there) = (open_tab("/"), open_tab("/", browser: "another"))
+  solve_gatehouse(here)
+  inspect(here)
+  for step in ["All towers", "The Bobbin", "Mirror Teal"] { there.click(step) }
+  save_unheard(here, from: there)
+  here.click("Next tower")
+  expect here.is_visible("The Bobbin") and figures(here) == ["4 floors", "1 move"]
+}
+
+test "agreeing to give up one game doesn't give up the one that has taken its place" {
+  (here, there) = (open_tab("/"), open_tab("/"))
+  for step in ["Mirror Teal", "All towers", "Barley Twist"] { here.click(step) }
+  wait(1s)
+  for step in ["All towers", "The Bobbin", "Give up", "Mirror Teal"] { there.click(step) }
+  wait(1s)
+  expect here.is_visible("Give up on The Gatehouse?")
+  here.click("Give up")
+  wait(1s)
+  expect figures(there) == ["4 floors", "1 move"] and here.is_visible("Give up on The Bobbin?")
+  here.click("Give up")
+  expect figures(here) == ["5 floors", "0 moves"]
+}
+
+test "a tab that missed a game by eye doesn't cost it the star by showing the list" {
+  (here, there) = (open_tab("/"), open_tab("/", browser: "another"))
+  for tab in [here, there] { tab.click("Solve by eye") }
+  solve_gatehouse(there)
+  save_unheard(here, from: there)
+  here.click("Solve by eye")
+  expect here.is_checked("Solve by eye")
+  inspect(here)
+  expect here.count(css(".report .earned")) == 3
+}
+
+test "a tab that missed the list being shown doesn't spend the star on its first move" {
+  (here, there) = (open_tab("/"), open_tab("/", browser: "another"))
+  here.click("Solve by eye")
+  for _ in 0..2 { there.click("Solve by eye") }
+  save_unheard(here, from: there)
+  here.click("Move Teal down")
+  expect figures(here) == ["3 floors", "0 moves"] and not here.is_checked("Solve by eye")
+}
+
 test "a save that claims a certificate it hasn't earned is ignored" {
   tab = open_tab("/")
   tab.click("Mirror Teal")
