@@ -1,3 +1,4 @@
+import json
 import test_tabs { BrowserTab, css, open_tab, wait }
 import ./player { figures, floor_order, free_names, inspect, solve_gatehouse, stranded_names }
 
@@ -58,6 +59,58 @@ test "a tab that missed a failed inspection catches up, and doesn't take the new
 
   here.click("Mirror Teal")
   expect figures(here) == ["4 floors", "1 move"]
+}
+
+// The Gatehouse, solved by eye in this many moves.
+fn solved_save(moves: Int) -> Text {
+  var kept = Progress(), solved = Game(0)
+  for _ in 0..moves { solved.rearrange(copy solved.puzzle.solution) }
+  kept.show_stranded(false)
+  kept.take_note(solved)
+  json.encode(kept)
+}
+
+// The steps that lead from a solved tower to each screen.
+const screens: List<List<Text>> = [
+  ["Mirror Teal", "Mirror Teal", "Undo"],
+  ["Solve by eye"],
+  ["Call the inspector"],
+  ["Call the inspector", "Skip to the verdict"],
+  ["Call the inspector", "Skip to the verdict", "Admire it"],
+  ["Call the inspector", "Skip to the verdict", "Admire it", "All towers"],
+  ["All towers", "Pepper Mill"],
+]
+
+fn show_screen(tab: BrowserTab, steps: [Text]) {
+  tab.store(:local, "progress", solved_save(1), is_heard: false)
+  tab.reload()
+  for step in steps { tab.click(step) }
+}
+
+// The screen gives a control as [Hint], [Solve by eye, on], [Undo, disabled] or [Label: its text].
+fn usable_controls(tab: BrowserTab) -> List<Text> {
+  screen = tab.screen()
+  controls = screen.split('[').list()[1..].map(rest => rest.cut(']').0)
+  controls.filter(it => not it.ends_with(", disabled")).map(it => it.cut(',').0.cut(':').0)
+}
+
+test "no control on any screen changes a save that its tab has missed" {
+  set_time_limit(180s)
+  steps = screens[each(0..screens.size)]
+  tab = open_tab("/")
+  show_screen(tab, steps)
+  controls = usable_controls(tab)
+  expect controls.size >= 2
+  missed = solved_save(9)
+  var culprits = List<Text>()
+  for control in controls {
+    show_screen(tab, steps)
+    tab.store(:local, "progress", missed, is_heard: false)
+    tab.click(control)
+    if tab.stored(:local, "progress") != missed { culprits.push(control) }
+  }
+
+  expect culprits == []
 }
 
 test "a tab that missed a pass doesn't take its stars away" {
