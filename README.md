@@ -24,7 +24,8 @@ It's written in Stet, whose pages are experimental. It has only been tried in Ch
 - A new floor arrives on top, but may belong at any level. It can't be undone, and a reload doesn't
   escape it. Undo and Redo count as moves.
 - The browser keeps your stars and the one game that you're playing. If a tab has missed a change
-  that was made in another, your next move there only brings it up to date.
+  that was made in another, your next move there only brings it up to date. No game that's under way
+  is given up until you've been asked about it, as it stands then.
 
 ## The rules it keeps
 

@@ -2,6 +2,7 @@ import widgets/dialog
 import widgets/shortcuts
 import widgets/tooltips
 import ./inspection
+import ./state
 import ./views/blueprint { Blueprint }
 import ./views/desk { Desk }
 import ./views/help
@@ -10,6 +11,9 @@ import ./views/report { Report }
 import ./views/roll { Roll }
 import ./views/skyline { Skyline }
 import ./views/stack { Stack }
+
+// Every save goes through the one function that checks whether this tab has missed another's.
+claim never uses Storage.set except [state.save]
 
 view Page() {
   var listener = shortcuts.Listener()

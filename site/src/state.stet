@@ -47,24 +47,31 @@ pub fn is_lit(level: Int, cell: Cell) -> Bool {
 
 pub fn floor_id_of(person: Resident) -> Size { @tower.stack[person.home.level].id }
 
-// Returns whether the player may move. A tab that was frozen may have missed another's save. It
-// then shows that game in place of making the move, which could take a new floor away again.
-fn prepare_move() -> Bool {
-  shown = copy @game
+// Takes in any save that this tab has missed, as a frozen one does. Returns true if there was none.
+fn is_up_to_date() -> Bool {
+  shown = copy @progress
   @saved.read_again()
-  @can_move and @game == shown
+  @progress == shown
 }
+
+// The player hasn't seen a save that was missed, so the tab shows it in place of changing it.
+fn save(change: pure fn(edit Progress)) {
+  if is_up_to_date() { @saved.change(change) }
+}
+
+// Returns whether the player may move.
+fn prepare_move() -> Bool { is_up_to_date() and @can_move }
 
 // Every change to the game goes through here.
 fn change_game<R>(change: fn(edit Game) -> R) -> R {
   var next = copy @game
   result = change(edit next)
-  @saved.change(it => it.take_note(next))
+  save((edit it) => it.take_note(next))
   @advice = none
   result
 }
 
-pub fn show_stranded(shows_stranded: Bool) { @saved.change(it => it.show_stranded(shows_stranded)) }
+pub fn show_stranded(shows_stranded: Bool) { save((edit it) => it.show_stranded(shows_stranded)) }
 
 // Drops what belonged to the game before, when another takes its place.
 fn forget_session() {
@@ -74,10 +81,13 @@ fn forget_session() {
   inspection.close()
 }
 
-pub fn start(new_game: Game) {
+// Does nothing, and returns false, if the saved game isn't the one that the player meant to leave.
+pub fn start(new_game: Game, in_place_of: Game) -> Bool {
+  if not is_up_to_date() or @game != in_place_of { return false }
   forget_session()
   change_game((edit it) => it = new_game)
   attention.scroll_to(lobby.id)
+  true
 }
 
 pub fn twist(id: Size, change: Pose) {

@@ -15,23 +15,33 @@ pub fn open() { @is_open = true }
 // After the last tower, or one that has no number, the player chooses.
 pub fn go_on() {
   inspection.close()
-  if state.game.next_number() is some(number) { state.start(Game(number)) } else { open() }
-}
-
-// Asks first, if that would throw away work.
-fn start(game: Game) {
-  if state.game.is_under_way() {
-    is_sure = await dialog.confirm(
-      "Give up on {state.game.name()}?",
-      detail: "Your moves there will be lost.",
-      accept: "Give up",
-      decline: "Keep working",
-    )
-    if not is_sure { return }
+  passed = copy state.game
+  number = passed.next_number() else {
+    open()
+    return
   }
 
-  state.start(game)
+  _ = state.start(Game(number), in_place_of: passed)
+}
+
+// Asks first, if that would throw away work, and again if another tab has changed that work.
+fn start(game: Game) {
+  loop {
+    leaving = copy state.game
+    if leaving.is_under_way() and not await agrees_to_give_up(leaving) { return }
+    if state.start(game, in_place_of: leaving) { break }
+  }
+
   @is_open = false
+}
+
+fn agrees_to_give_up(game: Game) -> Bool {
+  await dialog.confirm(
+    "Give up on {game.name()}?",
+    detail: "Your moves there will be lost.",
+    accept: "Give up",
+    decline: "Keep working",
+  )
 }
 
 pub view Picker() {
