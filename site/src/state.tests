@@ -190,6 +190,23 @@ test "a save that claims a certificate it hasn't earned is ignored" {
   expect figures(tab) == ["3 floors", "0 moves"] and tab.is_visible("Call the inspector")
 }
 
+test "a saved game that can't be read doesn't take the stars with it" {
+  tab = open_tab("/")
+  solve_gatehouse(tab)
+  inspect(tab)
+  for step in ["Next tower", "Solve by eye"] { tab.click(step) }
+  text = tab.stored(:local, "progress") else ""
+  tab.store(:local, "progress", text.replace(`"is_passed":false`, `"is_passed":true`))
+  tab.reload()
+  tab.click("Mirror Teal")
+  tab.reload()
+  expect tab.is_visible("The Gatehouse") and figures(tab) == ["3 floors", "1 move"]
+  tab.click("All towers")
+  expect tab.count(css("[aria-label='The Gatehouse'] .earned")) == 2
+  tab.click("Close")
+  expect tab.is_checked("Solve by eye")
+}
+
 test "a save in which Esme has Dev's id is ignored" {
   tab = open_tab("/")
   tab.click("Mirror Teal")
