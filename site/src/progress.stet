@@ -25,6 +25,8 @@ pub Progress is Json
 
 pub fn Progress.new() -> Progress { Progress { game: Game(0) } }
 
+pub fn Progress.read(text: Str) -> Progress? { json.try_decode<Progress>(text) }
+
 // Returns none if the tower has never passed.
 pub fn Progress.best_stars(self, number: Number) -> Size? {
   @records.first_where(record => record.number == number)?.stars

@@ -11,7 +11,12 @@ import ./rules/residents { Resident }
 import ./rules/routes { Spot, door, routes_to }
 import ./rules/tower { Tower, lobby }
 
-live saved = storage.slot("progress", Progress(), on.outside_change: forget_session())
+live saved = storage.slot(
+  "progress",
+  Progress(),
+  from_text: Progress.read,
+  on.outside_change: forget_session(),
+)
 
 var history = undo.History<Tower>.new()
 
