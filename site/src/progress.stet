@@ -25,7 +25,16 @@ pub Progress is Json
 
 pub fn Progress.new() -> Progress { Progress { game: Game(0) } }
 
-pub fn Progress.read(text: Str) -> Progress? { json.try_decode<Progress>(text) }
+// All of a save but its game.
+data Remains { records: List<Record>, shows_stranded: Bool = true }
+Remains is Json
+
+// If the saved game can't be read, the first tower takes its place, and the stars are kept.
+pub fn Progress.read(text: Str) -> Progress? {
+  if json.try_decode<Progress>(text) is some(whole) { return whole }
+  Remains { records, shows_stranded } = try json.try_decode<Remains>(text)
+  Progress { game: Game(0), records, shows_stranded }
+}
 
 // Returns none if the tower has never passed.
 pub fn Progress.best_stars(self, number: Number) -> Size? {
