@@ -229,6 +229,21 @@ test "a new floor's tenants get names of their own, even if a save has skipped o
   expect names.starts_with(["Ada", "Bo", "Cleo", "Dev", "Finn", "Gus", "Hana"])
 }
 
+test "a save whose moves or ids can't be counted any higher is ignored" {
+  (sound, highest) = each(
+    (`"moves":1`, `"moves":72057594037927936`),
+    (`"id":4,"home"`, `"id":72057594037927936,"home"`),
+  )
+  tab = open_tab("/")
+  tab.click("Mirror Teal")
+  text = tab.stored(:local, "progress") else ""
+  tab.store(:local, "progress", text.replace(sound, highest))
+  tab.reload()
+  tab.click("Mirror Coral")
+  inspect(tab)
+  expect tab.is_visible("Failed") and figures(tab) == ["3 floors", "1 move"]
+}
+
 test "a save from the first version of the page is still read" {
   tab = open_tab("/")
   tab.store(:local, "progress", first_version_save.utf8())
