@@ -58,8 +58,8 @@ The proofs stop at those values. They don't cover the page's handlers, or anythi
   be solved, that it needs the climb, and that a stair leads to its roof. If 200 floors are refused,
   a one-room attic is added, which is proved to pass those checks.
 - A save gets the same checks when it's read. So do its floors, its tenants' ids and any
-  certificate. A game that fails is dropped for the first tower, and the stars are kept. A save's
-  counts and stars are taken on trust.
+  certificate, and its counts must have room to grow. A game that fails is dropped for the first
+  tower, and the stars are kept. Whether its counts and stars were earned is taken on trust.
 - Each move is checked to keep the same floors, to leave the lobby alone, and to come before the
   pass.
 

@@ -60,6 +60,15 @@ pub fn Game.name(self) -> Text {
 // Whether there's work that would be lost by starting another game.
 pub fn Game.is_under_way(self) -> Bool { @moves + @failures > 0 and not @is_passed }
 
+// No amount of play gets near this, and it leaves as much again before a Size runs out.
+const highest_count = 1 << 55
+
+// Only a save that's been edited or damaged can fail this.
+pub fn Game.has_room_to_count(self) -> Bool {
+  [@moves, @hints, @failures].all(count => count <= highest_count)
+    and @puzzle.tower.plans.all(plan => plan.tenants.all(tenant => tenant.id <= highest_count))
+}
+
 // The next tower in the street, if there is one.
 pub fn Game.next_number(self) -> Number? { Number.of(try @number + 1) }
 

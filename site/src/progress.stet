@@ -31,7 +31,10 @@ Remains is Json
 
 // If the saved game can't be read, the first tower takes its place, and the stars are kept.
 pub fn Progress.read(text: Str) -> Progress? {
-  if json.try_decode<Progress>(text) is some(whole) { return whole }
+  if json.try_decode<Progress>(text) is some(whole) and whole.game.has_room_to_count() {
+    return whole
+  }
+
   Remains { records, shows_stranded } = try json.try_decode<Remains>(text)
   Progress { game: Game(0), records, shows_stranded }
 }
