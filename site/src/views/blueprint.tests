@@ -1,4 +1,5 @@
-import test_tabs { BrowserTab, css, open_tab, role }
+import test_tabs { BrowserTab, css, open_tab, role, wait }
+import ../player { floor_order, inspect, solve_gatehouse }
 
 with test_tabs
 
@@ -45,4 +46,25 @@ test "the plan has the floor's walls and tenants where they are" {
   walls = tab.attribute(css(".plan .walls"), "d") else ""
   expect walls.bytes.count(byte => byte == 'M') == 20 + 3 + 4
   expect walls.contains("M-20.0 -60.0L20.0 -60.0M20.0 -60.0L20.0 -20.0")
+}
+
+test "a tower that has passed shows the plan of whichever floor is clicked, and can't be dragged" {
+  tab = open_tab("/")
+  solve_gatehouse(tab)
+  inspect(tab)
+  tab.click("Admire it")
+  for name in ["Lobby", "Teal", "Coral"] {
+    wait(1s)
+    tab.point_at(role(:img, "{name} floor"), 0.5, 0.5)
+    tab.pointer_down()
+    tab.pointer_up()
+    expect tab.texts(css("figcaption")) == ["{name} from above"]
+  }
+
+  tab.pointer_down()
+  tab.point_at(role(:img, "Teal floor"), 0.5, 0.9)
+  wait(300ms)
+  expect tab.count(css(".lifted")) == 0
+  tab.pointer_up()
+  expect floor_order(tab) == ["Coral", "Teal", "Lobby"]
 }
