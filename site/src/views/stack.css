@@ -46,5 +46,7 @@ button:hover:enabled { background: var(--paint); color: #15122e }
 
 /* While a floor is in the air, no stair can say where it ends. */
 .tower:has(:global(.lifted)) :global(:is(.reach, .trace)) { display: none }
+
+/* A locked tower can only be dragged by its handles, which are hidden. */
 .locked button, .locked :global(.sortable-handle) { visibility: hidden }
-.locked :global(.sortable) { pointer-events: none }
+.locked :global(.sortable-row) { cursor: default }

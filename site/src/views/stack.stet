@@ -28,6 +28,7 @@ pub view Stack() {
       id={id => id}
       name={id => floor_name(id)}
       label="Floors"
+      by_handle_only={not state.can_move}
       on.move={state.restack(value.id, @height - 1 - value.to.index)}
     >
       view row(id) { <Storey id={id}/> }
