@@ -46,7 +46,7 @@ These hold for a tower of any height, whenever the call returns.
 | An inspection sends every tenant walking, and counts as out just those who have a route. | picture/procession.stet |
 | An inspection passes just when everyone has a route out. A failure adds exactly one floor, on top, and leaves the others as they were. | game.stet, design/extension.stet, rules/attic.stet |
 | A game never loses a floor, and doesn't change once it has passed. | game.stet |
-| After a hint, more floors agree with the solution, counting up from the ground. | rules/puzzle.stet, game.stet |
+| After a hint, more floors agree with the solution, counting up from the ground. It moves one floor, and the others keep their order and their poses. | rules/puzzle.stet, game.stet |
 | A game starts with three stars. A failure, a hint, and showing the stranded list between the first move and the pass each cost their own. Nothing else costs one, and none comes back. | game.stet, progress.stet |
 | A pass raises its own tower's record, if it's better, and changes no other. No record is ever lowered or dropped. | progress.stet |
 

@@ -91,6 +91,12 @@ pub fn Game.take_hint(edit self) -> Size? {
       and @puzzle.tower.stack[..level + 1] == @puzzle.solution.stack[..level + 1]
   }
 
+  // The other floors keep their order and their poses.
+  claim if result is some(level) {
+    id = @puzzle.tower.stack[level].id
+    @puzzle.tower.apart_from(id) == (old self).puzzle.tower.apart_from(id)
+  }
+
   // It counts as a move, and costs one star.
   claim if result is not none {
     not @has(:unaided)

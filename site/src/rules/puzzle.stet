@@ -72,6 +72,12 @@ pub fn Puzzle.hint(self) -> Hint? {
       and hint.tower.stack[..hint.level + 1] == @solution.stack[..hint.level + 1]
   }
 
+  // It gives away no other floor, and leaves the player's work on them as it was.
+  claim if result is some(hint) {
+    id = @solution.stack[hint.level].id
+    hint.tower.apart_from(id) == @tower.apart_from(id)
+  }
+
   if is_solved(@tower) { return none }
   var level = 1
   while @tower.stack[level] == @solution.stack[level] { level += 1 }

@@ -97,9 +97,15 @@ pub fn Tower.restack(edit self, from: Int, to: Int) {
   @stack.insert(to, @stack.remove(from))
 }
 
+// How all of the floors but one lie, from the ground up.
+pub spec fn Tower.apart_from(self, id: Int) -> List<Placement> {
+  if @level_of(id) is some(level) { @stack[..level] + @stack[level + 1..] } else { @stack }
+}
+
 // Brings one floor to this level and this pose.
 pub fn Tower.put(edit self, level: Int, wanted: Placement) {
   claim @plans == old @plans and @stack[level] == wanted
+  claim @apart_from(wanted.id) == (old self).apart_from(wanted.id)
 
   @restack(@level_of(wanted.id) else panic("the tower has no such floor"), level)
   @twist(level, @stack[level].pose.inverse().then(wanted.pose))
