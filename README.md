@@ -43,7 +43,7 @@ These hold for a tower of any height, whenever the call returns.
 | Every puzzle has an arrangement of its floors that lets everyone out. | rules/puzzle.stet |
 | However the floors are arranged, a tenant in the lobby can't get out without going up to the second floor above it. | rules/climb.stet |
 | A tenant's route never goes through a wall or a ceiling, and it ends at the door just when they have a way out. Otherwise it ends as low as they can get, and then as near the door. | rules/residents.stet |
-| An inspection sends every tenant walking, and counts as out just those who have a route. | picture/procession.stet |
+| An inspection has every tenant in its procession, and counts as out just those who have a route. That they walk along it is only tested. | picture/procession.stet |
 | An inspection passes just when everyone has a route out. A failure adds exactly one floor, on top, and leaves the others as they were. | game.stet, design/extension.stet, rules/attic.stet |
 | A game never loses a floor, and doesn't change once it has passed. | game.stet |
 | After a hint, more floors agree with the solution, counting up from the ground. It moves one floor, and the others keep their order and their poses. | rules/puzzle.stet, game.stet |

@@ -1,4 +1,4 @@
-import test_tabs { css, open_tab, wait }
+import test_tabs { BrowserTab, css, open_tab, wait }
 import ./player { figures, floor_order, inspect, solve_gatehouse, stranded_names }
 
 with test_tabs
@@ -16,6 +16,28 @@ test "in a solved tower everyone walks out, and it passes" {
   tab.click("Admire it")
   expect figures(tab) == ["3 floors", "3 moves"]
   expect not tab.is_visible("Mirror Teal") and tab.is_disabled("Undo")
+}
+
+// The floor whose picture Ada is drawn nearest to. Their middles are 196 apart.
+fn level_of_ada(tab: BrowserTab) -> Int {
+  place = tab.attribute(css(".crowd .figure.paint-0"), "transform") else ""
+  y = place.replace(")", "").cut(' ').1?.to_float() else panic("Ada has no place")
+  (-y / 196.0).round().to_int_clamped(-9, 9)
+}
+
+test "Ada is seen to climb two flights, and to come down again" {
+  tab = open_tab("/")
+  solve_gatehouse(tab)
+  tab.set_frame_rate(4)
+  tab.click("Call the inspector")
+  var levels = List<Int>()
+  while not tab.is_visible("Passed") {
+    level = level_of_ada(tab)
+    if levels.last() != level { levels.push(level) }
+    wait(500ms)
+  }
+
+  expect levels == [0, 1, 2, 1, 0]
 }
 
 test "a failed inspection names the stranded, and then adds a floor on top" {
