@@ -11,6 +11,18 @@ them go. If anyone is stranded, you get one more floor.
 
 It's written in Stet, whose pages are experimental. It has only been tried in Chromium.
 
+## Open questions
+
+The spec doesn't settle these.
+
+- **Should a hint that finds nothing to put right cost a star?** It's free, and says that everyone
+  can get out, even to someone who's solving by eye. So pressing Hint before each call risks that
+  star, but never a new floor.
+- **Should a tower remember its failures?** Giving up and choosing it again takes its new floors
+  away and gives back all three stars, and the solution is the same as before.
+- **May a new floor undo a hint?** The solution's floors above the new one may be turned or mirrored
+  to make room for it, so one that a hint put right may have to move again.
+
 ## Playing
 
 - Turn or mirror a floor with the buttons on its right. Drag it, or use the arrows by its name, to
@@ -62,6 +74,8 @@ The proofs stop at those values. They don't cover the page's handlers, or anythi
   tower, and the stars are kept. Whether its counts and stars were earned is taken on trust.
 - Each move is checked to keep the same floors, to leave the lobby alone, and to come before the
   pass.
+- Before each save, the tab checks that it hasn't missed another's. The compiler refuses any other
+  way to save.
 
 ### Only tested
 
@@ -73,8 +87,12 @@ The proofs stop at those values. They don't cover the page's handlers, or anythi
 - That each button, key and drag makes its move, that Undo and Redo work, and that solving by eye
   hides who's stranded.
 - That the game and the stars are saved, that a save from the first version is still read, and that
-  neither a reload nor a second tab takes a new floor away. A browser has no lock on its storage, so
-  of two saves that are milliseconds apart, one can still be lost.
+  a reload doesn't take a new floor away.
+- That a game isn't given up unasked, and that no control on any screen changes a save that its tab
+  has missed. A browser has no lock on its storage, so of two saves that are milliseconds apart, one
+  can still be lost.
+- That whichever value in a saved game is damaged, the stars are kept, and what's read can be played
+  to a pass. If the list of stars is what's damaged, the whole save is ignored.
 - That a new puzzle is always found, is as tall as was asked, and starts with at most one tenant
   able to get out. That a new floor has tenants, and may belong at any level.
 - That each of the twelve towers has exactly one solution, by a search of its arrangements. A random
