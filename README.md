@@ -11,18 +11,6 @@ them go. If anyone is stranded, you get one more floor.
 
 It's written in Stet, whose pages are experimental. It has only been tried in Chromium.
 
-## Open questions
-
-The spec doesn't settle these.
-
-- **Should a hint that finds nothing to put right cost a star?** It's free, and says that everyone
-  can get out, even to someone who's solving by eye. So pressing Hint before each call risks that
-  star, but never a new floor.
-- **Should a tower remember its failures?** Giving up and choosing it again takes its new floors
-  away and gives back all three stars, and the solution is the same as before.
-- **May a new floor undo a hint?** The solution's floors above the new one may be turned or mirrored
-  to make room for it, so one that a hint put right may have to move again.
-
 ## Playing
 
 - Turn or mirror a floor with the buttons on its right. Drag it, or use the arrows by its name, to
@@ -34,10 +22,14 @@ The spec doesn't settle these.
 - A pass earns a star for each of these: no failed inspection, no hints, and solving by eye, which
   hides who's stranded from your first move until the inspector comes.
 - A new floor arrives on top, but may belong at any level. It can't be undone, and a reload doesn't
-  escape it. Undo and Redo count as moves.
+  escape it. It may mean that a floor which a hint put right has to move again.
+- Undo and Redo count as moves.
+- Choosing a tower again is a fresh start, with just its own floors, and three stars to earn.
 - The browser keeps your stars and the one game that you're playing. If a tab has missed a change
   that was made in another, your next move there only brings it up to date. No game that's under way
   is given up until you've been asked about it, as it stands then.
+- Sound stars in a save are taken on trust. A browser has no lock on its storage, so of two saves
+  that are milliseconds apart, one may be lost.
 
 ## The rules it keeps
 
@@ -89,8 +81,7 @@ The proofs stop at those values. They don't cover the page's handlers, or anythi
 - That the game and the stars are saved, that a save from the first version is still read, and that
   a reload doesn't take a new floor away.
 - That a game isn't given up unasked, and that no control on any screen changes a save that its tab
-  has missed. A browser has no lock on its storage, so of two saves that are milliseconds apart, one
-  can still be lost.
+  has missed.
 - That whichever value in a saved game is damaged, the stars are kept, and what's read can be played
   to a pass. If the list of stars is what's damaged, the whole save is ignored.
 - That a new puzzle is always found, is as tall as was asked, and starts with at most one tenant
