@@ -1,9 +1,11 @@
 import test_tabs { BrowserTab, css, open_tab }
-import ./player { inspect, solve_gatehouse, stranded_names }
+import ./player { figures, inspect, solve_gatehouse, stranded_names }
 
 with test_tabs
 
 fn merits(tab: BrowserTab) -> List<Text> { tab.texts(css(".report li:has(.earned)")) }
+
+fn struck_out(tab: BrowserTab) -> List<Text> { tab.texts(css(".report s")) }
 
 fn stars_of(tab: BrowserTab, name: Str) -> Int { tab.count(css("[aria-label='{name}'] .earned")) }
 
@@ -76,18 +78,48 @@ test "the list costs nothing before the first move, or after the pass" {
   expect merits(tab) == ["Passed at the first call", "Took no hints", "Solved by eye"]
 }
 
-test "undoing a hint doesn't win its star back, and asking for one too late costs nothing" {
-  (undone, late) = (open_tab("/"), open_tab("/", browser: "another"))
-  undone.click("Hint")
-  undone.click("Undo")
-  solve_gatehouse(undone)
-  inspect(undone)
-  expect merits(undone) == ["Passed at the first call"]
+test "undoing a hint doesn't win its star back" {
+  tab = open_tab("/")
+  tab.click("Hint")
+  tab.click("Undo")
+  solve_gatehouse(tab)
+  inspect(tab)
+  expect merits(tab) == ["Passed at the first call"]
+}
 
-  solve_gatehouse(late)
-  late.click("Hint")
-  inspect(late)
-  expect merits(late) == ["Passed at the first call", "Took no hints"]
+test "by eye, a hint that has nothing to put right costs its star, even after a reload" {
+  tab = open_tab("/")
+  tab.click("Solve by eye")
+  solve_gatehouse(tab)
+  for _ in 0..2 { tab.click("Hint") }
+  expect tab.is_visible("Everyone can get out already. Call the inspector!")
+  expect figures(tab) == ["3 floors", "3 moves"]
+  tab.reload()
+  inspect(tab)
+  expect merits(tab) == ["Passed at the first call", "Solved by eye"]
+  expect struck_out(tab) == ["Took no hints"]
+}
+
+test "Undo passes over a hint that had nothing to put right, and doesn't win its star back" {
+  tab = open_tab("/")
+  tab.click("Solve by eye")
+  solve_gatehouse(tab)
+  tab.click("Hint")
+  tab.click("Undo")
+  expect figures(tab) == ["3 floors", "4 moves"]
+  tab.click("Redo")
+  inspect(tab)
+  expect merits(tab) == ["Passed at the first call", "Solved by eye"]
+  expect struck_out(tab) == ["Took no hints"]
+}
+
+test "with the list shown, a hint that has nothing to put right is free" {
+  tab = open_tab("/")
+  solve_gatehouse(tab)
+  tab.click("Hint")
+  inspect(tab)
+  expect merits(tab) == ["Passed at the first call", "Took no hints"]
+  expect struck_out(tab) == ["Solved by eye"]
 }
 
 test "a pass with no stars still lights the tower" {
