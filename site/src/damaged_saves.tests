@@ -9,7 +9,7 @@ fn played() -> Progress {
   progress.show_stranded(false)
   for number in 0..2 {
     var game = Game(number)
-    for _ in 0..number { _ = game.take_hint() }
+    for _ in 0..number { _ = game.take_hint(false) }
     game.rearrange(copy game.puzzle.solution)
     game.inspect(0)
     progress.take_note(game)
@@ -54,7 +54,7 @@ test "whatever is wrong with a saved game, what's read can fail, take hints and 
   for save in damaged_saves(wrong_values[each(0..wrong_values.size)]) {
     var game = Progress.read(save)?.game else panic("the save wasn't read")
     game.inspect(1)
-    for _ in 0..game.puzzle.tower.height() { _ = game.take_hint() }
+    for _ in 0..game.puzzle.tower.height() { _ = game.take_hint(false) }
     game.inspect(2)
     expect game.is_passed
   }

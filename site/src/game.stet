@@ -82,9 +82,18 @@ pub fn Game.rearrange(edit self, tower: Tower) {
 }
 
 // Puts one floor right, and returns its level. Returns none if the tower is already solved.
-pub fn Game.take_hint(edit self) -> Size? {
+pub fn Game.take_hint(edit self, shows_stranded: Bool) -> Size? {
   claim (result is none) == is_solved(old @puzzle.tower)
-  claim if result is none { self == old self }
+
+  // Whoever keeps the star has had no floor moved, and has been told nothing that was hidden.
+  claim if @has(:unaided) { @puzzle == old @puzzle and (shows_stranded or @is_passed) }
+
+  // To hear that the tower is solved costs that star alone, and only if the page wasn't showing it.
+  claim if result is none {
+    self == Game { ..old self, hints: @hints }
+      and @hints == old @hints + (if shows_stranded or @is_passed { 0 } else { 1 })
+  }
+
   claim if result is some(level) {
     @puzzle.solution == old @puzzle.solution
       and old @puzzle.tower.stack[level] != @puzzle.solution.stack[level]

@@ -12,7 +12,10 @@
 //
 // Teal belongs straight above the lobby. Coral goes on top, mirrored and then turned
 // counterclockwise.
+import json
 import test_tabs { BrowserTab, css }
+import ./game { Game }
+import ./progress { Progress }
 
 // From the top down, as they're shown.
 pub fn floor_order(tab: BrowserTab) -> List<Text> { tab.texts(css(".storey h2")) }
@@ -27,6 +30,15 @@ pub fn solve_gatehouse(tab: BrowserTab) {
   tab.click("Move Teal down")
   tab.click("Mirror Coral")
   tab.click("Turn Coral counterclockwise")
+}
+
+// The Gatehouse, solved by eye in this many moves.
+pub fn solved_save(moves: Int) -> Text {
+  var kept = Progress(), solved = Game(0)
+  for _ in 0..moves { solved.rearrange(copy solved.puzzle.solution) }
+  kept.show_stranded(false)
+  kept.take_note(solved)
+  json.encode(kept)
 }
 
 // Calls the inspector, and goes straight to the report.

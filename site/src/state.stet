@@ -141,7 +141,7 @@ pub fn redo_move() {
 pub fn take_hint() {
   if not prepare_move() { return }
   before = copy @tower
-  level = change_game((edit it) => it.take_hint()) else {
+  level = change_game((edit it) => it.take_hint(@progress.shows_stranded)) else {
     @advice = "Everyone can get out already. Call the inspector!"
     return
   }

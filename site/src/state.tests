@@ -1,6 +1,7 @@
-import json
 import test_tabs { BrowserTab, css, open_tab, wait }
-import ./player { figures, floor_order, free_names, inspect, solve_gatehouse, stranded_names }
+import ./player {
+  figures, floor_order, free_names, inspect, solve_gatehouse, solved_save, stranded_names,
+}
 
 with test_tabs
 
@@ -59,15 +60,6 @@ test "a tab that missed a failed inspection catches up, and doesn't take the new
 
   here.click("Mirror Teal")
   expect figures(here) == ["4 floors", "1 move"]
-}
-
-// The Gatehouse, solved by eye in this many moves.
-fn solved_save(moves: Int) -> Text {
-  var kept = Progress(), solved = Game(0)
-  for _ in 0..moves { solved.rearrange(copy solved.puzzle.solution) }
-  kept.show_stranded(false)
-  kept.take_note(solved)
-  json.encode(kept)
 }
 
 // The steps that lead from a solved tower to each screen.
