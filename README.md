@@ -18,7 +18,10 @@ It's written in Stet, whose pages are experimental. It has only been tried in Ch
 - A stair that connects is green, and can be walked both ways. A red cross shows where one hits the
   ceiling. The lights are on in each room that has a way out.
 - Pick a tenant's name to see their route. The plan at the side shows the floor you last touched.
-- There are twelve towers, and random ones of 4, 6 or 8 floors. A hint puts one floor right.
+- There are twelve towers, and random ones of 4, 6 or 8 floors.
+- A hint puts one floor right. If everyone can get out already, it only says so, which isn't a move
+  and leaves Undo and Redo alone. That counts as a hint while the stranded list is hidden, and is
+  free while it's shown.
 - A pass earns a star for each of these: no failed inspection, no hints, and solving by eye, which
   hides who's stranded from your first move until the inspector comes.
 - A new floor arrives on top, but may belong at any level. It can't be undone, and a reload doesn't
@@ -51,7 +54,8 @@ These hold for a tower of any height, whenever the call returns.
 | An inspection passes just when everyone has a route out. A failure adds exactly one floor, on top, and leaves the others as they were. | game.stet, design/extension.stet, rules/attic.stet |
 | A game never loses a floor, and doesn't change once it has passed. | game.stet |
 | After a hint, more floors agree with the solution, counting up from the ground. It moves one floor, and the others keep their order and their poses. | rules/puzzle.stet, game.stet |
-| A game starts with three stars. A failure, a hint, and showing the stranded list between the first move and the pass each cost their own. Nothing else costs one, and none comes back. | game.stet, progress.stet |
+| A hint costs "Took no hints" just when it moves a floor, or answers while the stranded list is hidden. An answer that moves no floor changes nothing else in the game. That the page tells it whether the list is hidden is only tested. | game.stet |
+| A game starts with three stars. A failure, such a hint, and showing the stranded list between the first move and the pass each cost their own. Nothing else costs one, and none comes back. | game.stet, progress.stet |
 | A pass raises its own tower's record, if it's better, and changes no other. No record is ever lowered or dropped. | progress.stet |
 
 The proofs stop at those values. They don't cover the page's handlers, or anything that it draws.

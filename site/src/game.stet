@@ -112,7 +112,11 @@ pub fn Game.take_hint(edit self, shows_stranded: Bool) -> Size? {
       and self == Game { ..old self, puzzle: @puzzle, moves: old @moves + 1, hints: old @hints + 1 }
   }
 
-  hint = try @puzzle.hint()
+  hint = @puzzle.hint() else {
+    if not shows_stranded and not @is_passed { @hints += 1 }
+    return none
+  }
+
   @rearrange(hint.tower)
   @hints += 1
   hint.level

@@ -30,13 +30,14 @@ fn hint_helps(tab: BrowserTab) -> Bool {
   is_hidden
 }
 
-test "Took no hints is kept just until a hint helps, whatever else is done" (steps: [Step; 8]) {
+test "Took no hints is kept just until a hint helps, whatever comes before and after" {
   set_time_limit(120s)
+  (first, second) = (Step.all[each(0..Step.all.size)], Step.all[each(0..Step.all.size)])
   tab = open_blank_tab()
   tab.store(:local, "progress", solved_save(1))
   tab.visit("/")
   var was_helped = false
-  for step in steps {
+  for step in [first, second, :hint, :undo, :reload] {
     match step {
       :hint => if hint_helps(tab) { was_helped = true }
       :switch => tab.click("Solve by eye")

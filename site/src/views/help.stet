@@ -72,6 +72,9 @@ pub view Help() {
       <li>
         "Call the inspector when everyone can get out. If anyone can't, you get one more floor."
       </li>
+      <li>
+        "A hint puts one floor right, and costs the star for taking no hints. If everyone can get out already, it only says so. That costs the same star while Solve by eye hides the stranded list, and is free while the list is shown."
+      </li>
     </ul>
     <shortcuts.Sheet commands={commands}/>
     <footer><button class="primary" on.click={@is_open = false}>"Got it"</button></footer>

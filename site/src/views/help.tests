@@ -50,3 +50,12 @@ test "while a floor is held by its handle, the arrows only carry it" {
   for key in ["down", "left", "space"] { tab.press(key) }
   expect floor_order(tab) == ["Coral", "Teal", "Lobby"] and figures(tab) == ["3 floors", "1 move"]
 }
+
+test "How to play says when a hint costs its star" {
+  tab = open_tab("/")
+  tab.click("How to play")
+  expect tab.has_text(
+    css(".help"),
+    "That costs the same star while Solve by eye hides the stranded list, and is free while the list is shown.",
+  )
+}
