@@ -199,6 +199,44 @@ test "a saved game that can't be read doesn't take the stars with it" {
   expect tab.is_checked("Solve by eye")
 }
 
+// The Gatehouse has three stars, and Pepper Mill has had one move by eye.
+fn reload_with_stars(tab: BrowserTab, list: Str) {
+  tab.click("Solve by eye")
+  solve_gatehouse(tab)
+  inspect(tab)
+  for step in ["Next tower", "Mirror Coral"] { tab.click(step) }
+  (text, earned) = (tab.stored(:local, "progress") else "", `[{"number":0,"stars":3}]`)
+  expect text.contains(earned)
+  tab.store(:local, "progress", text.replace(earned, list))
+  tab.reload()
+}
+
+test "bad entries among the saved stars are dropped, and all the rest is kept" {
+  tab = open_tab("/")
+  reload_with_stars(tab, `[{"number":0,"stars":3},{"number":12,"stars":2},{"number":4,"stars":99}]`)
+  expect tab.texts(css(".desk h2")) == ["Pepper Mill"] and figures(tab) == ["3 floors", "1 move"]
+  expect tab.is_checked("Solve by eye")
+  tab.click("All towers")
+  expect tab.texts(css(".lot:has(.lit) .name")) == ["1. The Gatehouse"]
+  expect tab.count(css(".lot .earned")) == 3
+}
+
+test "an entry of 99 stars doesn't light its tower" {
+  tab = open_tab("/")
+  reload_with_stars(tab, `[{"number":0,"stars":3},{"number":4,"stars":99}]`)
+  tab.click("All towers")
+  expect tab.texts(css(".lot:has(.lit) .name")) == ["1. The Gatehouse"]
+}
+
+test "saved stars that aren't a list don't take the game or the switch with them" {
+  tab = open_tab("/")
+  reload_with_stars(tab, "7")
+  expect tab.texts(css(".desk h2")) == ["Pepper Mill"] and figures(tab) == ["3 floors", "1 move"]
+  expect tab.is_checked("Solve by eye")
+  tab.click("All towers")
+  expect tab.count(css(".lot")) == 12 and tab.count(css(".lot .lit, .lot .star")) == 0
+}
+
 test "a save in which Esme has Dev's id is ignored" {
   tab = open_tab("/")
   tab.click("Mirror Teal")
