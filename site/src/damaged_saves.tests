@@ -1,4 +1,4 @@
-// These change each value in a saved game in turn, as a person or another version might.
+// These damage a save, as a person or another version might.
 import json
 import ./game { Game }
 import ./progress { Progress }
@@ -58,6 +58,88 @@ test "whatever is wrong with a saved game, what's read can fail, take hints and 
     game.inspect(2)
     expect game.is_passed
   }
+}
+
+// Few towers, so that two entries often name the same one.
+type Lot = Int where it == 0 or it == 1 or it == 11
+type Score = Int where 0 <= it <= 3
+
+const bad_entries: List<Text> = [
+  `{"number":-1,"stars":2}`,
+  `{"number":12,"stars":2}`,
+  `{"number":0.5,"stars":2}`,
+  `{"number":"1","stars":2}`,
+  `{"number":null,"stars":2}`,
+  `{"number":1e999,"stars":2}`,
+  `{"number":1,"stars":-1}`,
+  `{"number":1,"stars":4}`,
+  `{"number":1,"stars":2.5}`,
+  `{"number":1,"stars":"2"}`,
+  `{"number":1,"stars":null}`,
+  `{"number":1,"stars":true}`,
+  `{"number":1,"stars":99999999999999999999}`,
+  `{"number":1}`,
+  `{"stars":2}`,
+  `{}`,
+  "[1,2]",
+  "7",
+  "null",
+  `"stars"`,
+  "[".repeat(200) + "]".repeat(200),
+]
+
+type BadEntry = Int where 0 <= it < bad_entries.size
+type Entry = sound(Lot, Score) | bad(BadEntry)
+
+fn Entry.text(self) -> Text {
+  match self {
+    :sound(number, stars) => json.fill(`{"number":?,"stars":?}`, number, stars)
+    :bad(index) => bad_entries[index]
+  }
+}
+
+fn save_of(game: Str, records: Str, switch: Str) -> Text {
+  `{"game":` + game + `,"records":` + records + `,"shows_stranded":` + switch + "}"
+}
+
+fn expect_only_sound_entries_count(entries: [Entry]) {
+  game = Game(2)
+  list = "[{entries.map(entry => entry.text()).join(",")}]"
+  progress = Progress.read(save_of(json.encode(game), list, "false"))
+  expect progress?.game == game and progress?.shows_stranded == false
+  for number in 0..12 {
+    scores = [0, 1, 2, 3].filter(
+      stars => entries.any(it => it is :sound(lot, score) and (lot, score) == (number, stars))
+    )
+    expect progress?.best_stars(number) == scores.last()
+  }
+}
+
+test "a tower has the stars of its best sound entry, whatever else is listed" (
+  entries: List<Entry>,
+) {
+  expect_only_sound_entries_count(entries)
+}
+
+test "each kind of bad entry is dropped, and costs its neighbors nothing" {
+  expect_only_sound_entries_count([:sound(0, 3), :bad(each(0..bad_entries.size)), :sound(11, 0)])
+}
+
+test "an entry that's been damaged to name another tower doesn't lower that tower's stars" {
+  expect_only_sound_entries_count([:sound(0, 1), :sound(0, 3), :sound(0, 2)])
+}
+
+test "whichever of the game, the stars and the switch are damaged, the others are kept" {
+  wrong = each("7", "null", `"true"`, `{}`)
+  (has_game, has_stars, has_switch) = (each(true, false), each(true, false), each(true, false))
+  save = save_of(
+    if has_game { json.encode(Game(2)) } else { wrong },
+    if has_stars { `[{"number":1,"stars":2}]` } else { wrong },
+    if has_switch { "false" } else { wrong },
+  )
+  progress = Progress.read(save) else Progress()
+  expect progress.game == Game(if has_game { 2 } else { 0 })
+  expect (progress.best_stars(1) == 2) == has_stars and progress.shows_stranded == not has_switch
 }
 
 test "a sound save is read as it was, and text that isn't a save isn't read" {

@@ -41,6 +41,15 @@ pub fn Progress.read(text: Str) -> Progress? {
 
 // Returns none if the tower has never passed.
 pub fn Progress.best_stars(self, number: Number) -> Size? {
+  claim if result is some(stars) {
+    stars <= 3 and any record in @records { record.number == number and record.stars == stars }
+  }
+
+  // A damaged save can name a tower twice, and then neither entry hides a better one.
+  claim every record in @records {
+    if record.number == number { result is some(stars) and stars >= record.stars }
+  }
+
   @records.first_where(record => record.number == number)?.stars
 }
 
