@@ -31,8 +31,13 @@ It's written in Stet, whose pages are experimental. It has only been tried in Ch
 - The browser keeps your stars and the one game that you're playing. If a tab has missed a change
   that was made in another, your next move there only brings it up to date. No game that's under way
   is given up until you've been asked about it, as it stands then.
-- Sound stars in a save are taken on trust. A browser has no lock on its storage, so of two saves
-  that are milliseconds apart, one may be lost.
+- An entry among the saved stars is sound if it names one of the twelve towers, and has a whole
+  number of stars from 0 to 3. Sound stars are taken on trust, and if a tower is listed twice, its
+  better entry counts. Any other entry is dropped.
+- Damage to an entry, the list of stars, the game or the Solve by eye switch costs only that part. A
+  damaged switch is turned off. Text that isn't a JSON object has no parts, and is set aside whole.
+- A browser has no lock on its storage, so of two saves that are milliseconds apart, one may be
+  lost.
 
 ## The rules it keeps
 
@@ -56,7 +61,8 @@ These hold for a tower of any height, whenever the call returns.
 | After a hint, more floors agree with the solution, counting up from the ground. It moves one floor, and the others keep their order and their poses. | rules/puzzle.stet, game.stet |
 | A hint costs "Took no hints" just when it moves a floor, or answers while the stranded list is hidden. An answer that moves no floor changes nothing else in the game. That the page tells it whether the list is hidden is only tested. | game.stet |
 | A game starts with three stars. A failure, such a hint, and showing the stranded list between the first move and the pass each cost their own. Nothing else costs one, and none comes back. | game.stet, progress.stet |
-| A pass raises its own tower's record, if it's better, and changes no other. No record is ever lowered or dropped. | progress.stet |
+| A pass raises its own tower's record, if it's better, and changes no other. Once it's been read, no record is ever lowered or dropped. | progress.stet |
+| No entry of more than three stars is read from a save, and a tower has the stars of its best entry. That the sound ones are all read is only tested. | progress.stet |
 
 The proofs stop at those values. They don't cover the page's handlers, or anything that it draws.
 
@@ -87,7 +93,7 @@ The proofs stop at those values. They don't cover the page's handlers, or anythi
 - That a game isn't given up unasked, and that no control on any screen changes a save that its tab
   has missed.
 - That whichever value in a saved game is damaged, the stars are kept, and what's read can be played
-  to a pass. If the list of stars is what's damaged, the whole save is ignored.
+  to a pass. That damage to an entry, the list of stars or the switch costs nothing else.
 - That a new puzzle is always found, is as tall as was asked, and starts with at most one tenant
   able to get out. That a new floor has tenants, and may belong at any level.
 - That each of the twelve towers has exactly one solution, by a search of its arrangements. A random

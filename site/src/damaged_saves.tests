@@ -1,5 +1,6 @@
 // These damage a save, as a person or another version might.
 import json
+import test_tabs { css, open_blank_tab }
 import ./game { Game }
 import ./progress { Progress }
 
@@ -78,6 +79,7 @@ const bad_entries: List<Text> = [
   `{"number":1,"stars":null}`,
   `{"number":1,"stars":true}`,
   `{"number":1,"stars":99999999999999999999}`,
+  `{"number":1,"number":1,"stars":9}`,
   `{"number":1}`,
   `{"stars":2}`,
   `{}`,
@@ -123,6 +125,19 @@ test "a tower has the stars of its best sound entry, whatever else is listed" (
 
 test "each kind of bad entry is dropped, and costs its neighbors nothing" {
   expect_only_sound_entries_count([:sound(0, 3), :bad(each(0..bad_entries.size)), :sound(11, 0)])
+}
+
+// A page reads JSON with the browser's parser, and not the one that the other tests use.
+test "the page drops every kind of bad entry too, and saves the rest" with test_tabs {
+  (first, last) = (`{"number":0,"stars":3.0}`, `{"number":11,"stars":0}`)
+  tab = open_blank_tab()
+  list = "[{first},{bad_entries.join(",")},{last}]"
+  tab.store(:local, "progress", save_of(json.encode(Game(2)), list, "false"))
+  tab.visit("/")
+  tab.click("Mirror Teal")
+  expect tab.texts(css(".desk h2")) == ["Corkscrew Court"] and tab.is_checked("Solve by eye")
+  saved = tab.stored(:local, "progress") else ""
+  expect saved.contains(`"records":[{"number":0,"stars":3},{"number":11,"stars":0}]`)
 }
 
 test "an entry that's been damaged to name another tower doesn't lower that tower's stars" {

@@ -1,11 +1,14 @@
 // All that's kept between visits.
-import json { Json }
+import json { Json, RawJson }
 import ./design/commissions { Number }
 import ./game { Game, Merit }
 
 // The most stars that a tower in the street has passed with.
 pub data Record { number: Number, stars: Size }
 Record is Json
+
+// The type checks the rest. It can't check this, since earlier saves may have any number of stars.
+fn Record.is_sound(self) -> Bool { @stars <= Merit.all.size }
 
 pub type Progress {
   pub readonly game: Game,
@@ -25,24 +28,47 @@ pub Progress is Json
 
 pub fn Progress.new() -> Progress { Progress { game: Game(0) } }
 
-// All of a save but its game.
-data Remains { records: List<Record>, shows_stranded: Bool = true }
-Remains is Json
-
-// If the saved game can't be read, the first tower takes its place, and the stars are kept.
+// Keeps all that's sound in a save. If the game isn't, the first tower takes its place.
 pub fn Progress.read(text: Str) -> Progress? {
-  if json.try_decode<Progress>(text) is some(whole) and whole.game.has_room_to_count() {
-    return whole
+  claim if result is some(progress) {
+    every record in progress.records { record.stars <= 3 }
   }
 
-  Remains { records, shows_stranded } = try json.try_decode<Remains>(text)
-  Progress { game: Game(0), records, shows_stranded }
+  Progress { game, records, shows_stranded } =
+    try (json.try_decode<Progress>(text) else salvage(text))
+  Progress {
+    game: if game.has_room_to_count() { game } else { Game(0) },
+    records: records.filter(record => record.is_sound()),
+    shows_stranded,
+  }
+}
+
+// A save whose parts haven't been decoded yet.
+data Parts { game: RawJson?, records: RawJson?, shows_stranded: RawJson? }
+Parts is Json
+
+fn decode<T: Json>(part: RawJson?) -> T? { json.try_decode<T>((try part).text()) }
+
+// Decodes each part and each record by itself, so that damage to one doesn't cost the others.
+// Returns none if no part can be decoded.
+fn salvage(text: Str) -> Progress? {
+  parts = try json.try_decode<Parts>(text)
+  game = decode<Game>(parts.game)
+  entries = decode<List<RawJson>>(parts.records)
+  shows_stranded = decode<Bool>(parts.shows_stranded)
+  if game is none and entries is none and shows_stranded is none { return none }
+
+  Progress {
+    game: game else Game(0),
+    records: (entries else []).filter_map(entry => decode<Record>(entry)),
+    shows_stranded: shows_stranded else true,
+  }
 }
 
 // Returns none if the tower has never passed.
 pub fn Progress.best_stars(self, number: Number) -> Size? {
   claim if result is some(stars) {
-    stars <= 3 and any record in @records { record.number == number and record.stars == stars }
+    any record in @records { record.number == number and record.stars == stars }
   }
 
   // A damaged save can name a tower twice, and then neither entry hides a better one.
@@ -50,7 +76,7 @@ pub fn Progress.best_stars(self, number: Number) -> Size? {
     if record.number == number { result is some(stars) and stars >= record.stars }
   }
 
-  @records.first_where(record => record.number == number)?.stars
+  @records.filter(record => record.number == number).map(record => record.stars).max()
 }
 
 // Keeps the game as it now stands, and brings the records up to date with it.
