@@ -132,6 +132,7 @@ test "a pass with no stars still lights the tower" {
   tab.click("Admire it")
   tab.click("All towers")
   expect tab.count(css(".lot .lit")) == 1 and tab.count(css(".lot .earned")) == 0
+  expect tab.name_of(css(".lot:has(.lit)")) == "The Gatehouse, 0 stars"
 }
 
 test "passing one tower keeps the stars of the others, and a surprise tower changes none" {

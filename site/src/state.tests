@@ -1,4 +1,4 @@
-import test_tabs { BrowserTab, css, open_tab, wait }
+import test_tabs { BrowserTab, css, open_tab, role, wait }
 import ./player {
   figures, floor_order, free_names, inspect, solve_gatehouse, solved_save, stranded_names,
 }
@@ -219,6 +219,9 @@ test "bad entries among the saved stars are dropped, and all the rest is kept" {
   tab.click("All towers")
   expect tab.texts(css(".lot:has(.lit) .name")) == ["1. The Gatehouse"]
   expect tab.count(css(".lot .earned")) == 3
+  for name in ["The Gatehouse, 3 stars", "Pepper Mill", "Weathervane House"] {
+    expect tab.is_visible(role(:button, name))
+  }
 }
 
 test "an entry of 99 stars doesn't light its tower" {
