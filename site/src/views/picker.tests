@@ -1,4 +1,6 @@
-import test_tabs { BrowserTab, css, open_tab }
+import json
+import test_tabs { BrowserTab, css, open_blank_tab, open_tab }
+import ../design/commissions { commissions }
 import ../player { figures, inspect, solve_gatehouse }
 
 with test_tabs
@@ -73,4 +75,30 @@ test "each tower in the street is drawn as tall as it is" {
     name => tab.count(css("[aria-label='{name}'] g"))
   )
   expect heights == [3, 5, 7]
+}
+
+const scores: List<(Int?, Text)> = [
+  (none, ""), (0, ", 0 stars"), (1, ", 1 star"), (2, ", 2 stars"), (3, ", 3 stars"),
+]
+
+test "whatever stars a tower has, a screen reader is told what its picture shows" {
+  shift = each(0..scores.size)
+  street = List.filled_by(12, number => scores[(number + shift) % scores.size])
+  var entries = List<Text>()
+  for number, (best, _) in street {
+    if best is some(stars) {
+      entries.push(json.fill(`{"number":?,"stars":?}`, number, stars))
+    }
+  }
+
+  tab = open_blank_tab()
+  tab.store(:local, "progress", `{"records":` + json.raw_list(entries) + "}")
+  tab.visit("/")
+  tab.click("All towers")
+  for number, (best, ending) in street {
+    lot = ".picker li:nth-child({number + 1}) .lot"
+    expect tab.name_of(css(lot)) == commissions[number].name + ending
+    expect tab.is_visible(css("{lot} .lit")) == (best is not none)
+    expect tab.count(css("{lot} .earned")) == (best else 0)
+  }
 }
