@@ -24,6 +24,8 @@ It's written in Stet, whose pages are experimental. It has only been tried in Ch
   free while it's shown.
 - A pass earns a star for each of these: no failed inspection, no hints, and solving by eye, which
   hides who's stranded from your first move until the inspector comes.
+- In All towers, a tower that has passed is lit, and a screen reader is told its stars, as in "The
+  Gatehouse, 3 stars". One that has never passed has its bare name.
 - A new floor arrives on top, but may belong at any level. It can't be undone, and a reload doesn't
   escape it. It may mean that a floor which a hint put right has to move again.
 - Undo and Redo count as moves.
@@ -98,7 +100,7 @@ The proofs stop at those values. They don't cover the page's handlers, or anythi
   able to get out. That a new floor has tenants, and may belong at any level.
 - That each of the twelve towers has exactly one solution, by a search of its arrangements. A random
   tower may have several, and so may one that has grown.
-- The names, the animation and the layout.
+- The names, what a screen reader is told of each tower, the animation and the layout.
 
 ## The code
 

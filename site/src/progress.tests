@@ -1,13 +1,11 @@
 import test_tabs { BrowserTab, css, open_tab }
-import ./player { figures, inspect, solve_gatehouse, stranded_names }
+import ./player { figures, inspect, solve_gatehouse, stars_of, stranded_names }
 
 with test_tabs
 
 fn merits(tab: BrowserTab) -> List<Text> { tab.texts(css(".report li:has(.earned)")) }
 
 fn struck_out(tab: BrowserTab) -> List<Text> { tab.texts(css(".report s")) }
-
-fn stars_of(tab: BrowserTab, name: Str) -> Int { tab.count(css("[aria-label='{name}'] .earned")) }
 
 // This ends in the street.
 fn pass_by_hints(tab: BrowserTab, hints: Int) {
@@ -40,7 +38,7 @@ test "a pass by eye, at the first call and with no hints has three stars, which 
 
   tab.click("Admire it")
   tab.click("All towers")
-  tab.click("The Gatehouse")
+  tab.click("The Gatehouse, 3 stars")
   for _ in 0..2 { tab.click("Hint") }
   inspect(tab)
   expect merits(tab) == ["Passed at the first call", "Solved by eye"]
@@ -153,7 +151,7 @@ test "a better pass raises a tower's stars" {
   tab = open_tab("/")
   pass_by_hints(tab, 2)
   expect stars_of(tab, "The Gatehouse") == 1
-  tab.click("The Gatehouse")
+  tab.click("The Gatehouse, 1 star")
   solve_gatehouse(tab)
   inspect(tab)
   tab.click("Admire it")

@@ -1,6 +1,6 @@
 import test_tabs { BrowserTab, css, open_tab, role, wait }
 import ./player {
-  figures, floor_order, free_names, inspect, solve_gatehouse, solved_save, stranded_names,
+  figures, floor_order, free_names, inspect, solve_gatehouse, solved_save, stars_of, stranded_names,
 }
 
 with test_tabs
@@ -83,7 +83,8 @@ fn show_screen(tab: BrowserTab, steps: [Text]) {
 fn usable_controls(tab: BrowserTab) -> List<Text> {
   screen = tab.screen()
   controls = screen.split('[').list()[1..].map(rest => rest.cut(']').0)
-  controls.filter(it => not it.ends_with(", disabled")).map(it => it.cut(',').0.cut(':').0)
+  labels = controls.filter(it => not it.ends_with(", disabled")).map(it => it.cut(':').0)
+  labels.map(it => it.strip_suffix(", on") else it.strip_suffix(", off") else it)
 }
 
 test "no control on any screen changes a save that its tab has missed" {
@@ -113,7 +114,7 @@ test "a tab that missed a pass doesn't take its stars away" {
   here.click("All towers")
   here.click("The Bobbin")
   here.click("All towers")
-  expect here.count(css("[aria-label='The Gatehouse'] .earned")) == 2
+  expect stars_of(here, "The Gatehouse") == 2
 }
 
 test "a tab that missed another's moves asks before it gives them up" {
@@ -194,7 +195,7 @@ test "a saved game that can't be read doesn't take the stars with it" {
   tab.reload()
   expect tab.is_visible("The Gatehouse") and figures(tab) == ["3 floors", "1 move"]
   tab.click("All towers")
-  expect tab.count(css("[aria-label='The Gatehouse'] .earned")) == 2
+  expect stars_of(tab, "The Gatehouse") == 2
   tab.click("Close")
   expect tab.is_checked("Solve by eye")
 }
@@ -284,7 +285,7 @@ test "a save from the first version of the page is still read" {
   expect figures(tab) == ["4 floors", "2 moves"]
   expect stranded_names(tab) == ["Ada", "Dev", "Finn", "Hana", "Ivo"]
   tab.click("All towers")
-  expect tab.count(css("[aria-label='The Gatehouse'] .earned")) == 2
+  expect stars_of(tab, "The Gatehouse") == 2
 }
 
 test "the game can still be played when nothing can be saved" {

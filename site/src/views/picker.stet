@@ -70,10 +70,11 @@ pub view Picker() {
 view Lot(number: Number) {
   commission = commissions[number]
   best = state.progress.best_stars(number)
+  score = if best is some(stars) { ", {stars.with_noun("star", "stars")}" } else { "" }
 
   <button
     class="plain lot"
-    aria-label={commission.name}
+    aria-label="{commission.name}{score}"
     aria-current={state.game.number == number}
     on.click={await start(Game(number))}
   >
