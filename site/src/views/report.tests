@@ -1,5 +1,6 @@
+import sim { always }
 import test_tabs { BrowserTab, css, open_tab, wait }
-import ../player { figures, solve_gatehouse, stars_of }
+import ../player { figures, solve_gatehouse, solved_save, stars_of }
 
 with test_tabs
 
@@ -37,4 +38,57 @@ test "a tower that's started while the report waits has no report, and the pass 
   expect sheets(tab) == [] and tab.texts(css(".desk h2")) == ["The Bobbin"]
   tab.click("All towers")
   expect stars_of(tab, "The Gatehouse") == 2
+}
+
+fn is_report_alone(tab: BrowserTab) -> Bool {
+  tab.count(css(".report")) == 0 or tab.count(css("dialog")) == 1
+}
+
+test "whenever a sheet is opened, and for however long, the report comes once, and by itself" {
+  set_time_limit(120s)
+  (passes, way) = (each(true, false), each("All towers", "How to play", "?"))
+  (opens_after, stays_for) = each((0s, 500ms), (0s, 24h), (1s, 1m))
+  tab = open_page()
+  if passes {
+    tab.store(:local, "progress", solved_save(1))
+    tab.reload()
+  }
+
+  tab.click("Call the inspector")
+  verdict = tab.stored(:local, "progress")
+  always(
+    () => is_report_alone(tab),
+    () => {
+      wait(opens_after)
+      if way == "?" { tab.press(way) } else { tab.click(way) }
+      wait(stays_for)
+      expect sheets(tab) == [if way == "All towers" { "Spiral Street" } else { "How to play" }]
+      tab.press("escape")
+      wait(1m)
+
+      // The key for help is the one way to a sheet that the report doesn't cover.
+      tab.press("?")
+      expect sheets(tab) == [if passes { "Passed" } else { "Failed" }]
+      tab.press("escape")
+      wait(1m)
+    },
+  )
+  expect sheets(tab) == [] and tab.stored(:local, "progress") == verdict
+  expect figures(tab)[0] == (if passes { "3 floors" } else { "4 floors" })
+}
+
+test "the report goes on waiting while the street asks about giving up" {
+  gives_up = each(true, false)
+  tab = open_page()
+  for step in ["Call the inspector", "All towers", "The Bobbin"] { tab.click(step) }
+  always(
+    () => is_report_alone(tab),
+    () => {
+      wait(1m)
+      tab.click(if gives_up { "Give up" } else { "Keep working" })
+      if not gives_up { tab.click("Close") }
+      wait(1m)
+    },
+  )
+  expect tab.is_visible("Failed") == not gives_up
 }
