@@ -26,7 +26,8 @@ view Page() {
     <div class="left"><Desk/></div>
     <div class="site"><Stack/></div>
     <div class="right"><Roll/><Blueprint/></div>
-    if inspection.has_report { <Report/> }
+    // The report waits for any sheet that was opened during the walk.
+    if inspection.has_report and not picker.is_open and not help.is_open { <Report/> }
     if picker.is_open { <picker.Picker/> }
     if help.is_open { <help.Help/> }
     <dialog.ConfirmDialog/>
