@@ -7,6 +7,8 @@ with test_tabs
 // Each open sheet, by its heading.
 fn sheets(tab: BrowserTab) -> List<Text> { tab.texts(css("dialog h2")) }
 
+fn button_and_note(tab: BrowserTab) -> List<Text> { tab.texts(css(".call > *")) }
+
 fn open_page() -> BrowserTab {
   tab = open_tab("/")
   tab.set_frame_rate(4)
@@ -23,6 +25,7 @@ test "the report waits until the sheet that was opened during the walk is closed
   expect sheets(tab) == [heading]
   tab.click(close)
   expect sheets(tab) == ["Failed"] and tab.texts(css(".names")) == ["Ada, Cleo, Dev, Esme"]
+  expect button_and_note(tab)[0] == "Call the inspector"
   tab.click("Back to work")
   expect sheets(tab) == [] and figures(tab) == ["4 floors", "0 moves"]
 }
@@ -38,6 +41,16 @@ test "a tower that's started while the report waits has no report, and the pass 
   expect sheets(tab) == [] and tab.texts(css(".desk h2")) == ["The Bobbin"]
   tab.click("All towers")
   expect stars_of(tab, "The Gatehouse") == 2
+}
+
+test "behind a certificate, the main button offers the next tower" {
+  tab = open_page()
+  solve_gatehouse(tab)
+  for step in ["Call the inspector", "All towers"] { tab.click(step) }
+  wait(1m)
+  tab.click("Close")
+  expect sheets(tab) == ["Passed"]
+  expect button_and_note(tab) == ["Next tower", "This one has its certificate."]
 }
 
 fn is_report_alone(tab: BrowserTab) -> Bool {
