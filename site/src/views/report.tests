@@ -53,6 +53,17 @@ test "behind a certificate, the main button offers the next tower" {
   expect button_and_note(tab) == ["Next tower", "This one has its certificate."]
 }
 
+fn call_inspector(passes: Bool) -> BrowserTab {
+  tab = open_page()
+  if passes {
+    tab.store(:local, "progress", solved_save(1))
+    tab.reload()
+  }
+
+  tab.click("Call the inspector")
+  tab
+}
+
 fn is_report_alone(tab: BrowserTab) -> Bool {
   tab.count(css(".report")) == 0 or tab.count(css("dialog")) == 1
 }
@@ -61,13 +72,7 @@ test "whenever a sheet is opened, and for however long, the report comes once, a
   set_time_limit(120s)
   (passes, way) = (each(true, false), each("All towers", "How to play", "?"))
   (opens_after, stays_for) = each((0s, 500ms), (0s, 24h), (1s, 1m))
-  tab = open_page()
-  if passes {
-    tab.store(:local, "progress", solved_save(1))
-    tab.reload()
-  }
-
-  tab.click("Call the inspector")
+  tab = call_inspector(passes)
   verdict = tab.stored(:local, "progress")
   always(
     () => is_report_alone(tab),
@@ -104,4 +109,21 @@ test "the report goes on waiting while the street asks about giving up" {
     },
   )
   expect tab.is_visible("Failed") == not gives_up
+}
+
+test "however the walk ends, the main button and its note then read as they will after the report" {
+  set_time_limit(120s)
+  passes = each(true, false)
+  step = each("", "Skip to the verdict", "All towers", "How to play")
+  tab = call_inspector(passes)
+  expect button_and_note(tab) == ["Skip to the verdict", "Everyone is heading for the door."]
+  if not step.is_empty() { tab.click(step) }
+  wait(1m)
+  after_walk = button_and_note(tab)
+  while not sheets(tab).is_empty() {
+    tab.press("escape")
+    expect button_and_note(tab) == after_walk
+  }
+
+  expect after_walk[0] == (if passes { "Next tower" } else { "Call the inspector" })
 }
