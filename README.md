@@ -28,7 +28,8 @@ It's written in Stet, whose pages are experimental. It has only been tried in Ch
   Gatehouse, 3 stars". One that has never passed has its bare name.
 - The report never shares the screen with All towers or How to play. It waits until that sheet is
   closed, and the verdict and any new floor stand however long that takes. If a tower is started
-  meanwhile, there's no report.
+  meanwhile, there's no report. Once the walk is over, the main button and its note read as they
+  will after the report.
 - A new floor arrives on top, but may belong at any level. It can't be undone, and a reload doesn't
   escape it. It may mean that a floor which a hint put right has to move again.
 - Undo and Redo count as moves.
@@ -93,7 +94,8 @@ The proofs stop at those values. They don't cover the page's handlers, or anythi
   rooms.
 - That each button, key and drag makes its move, that Undo and Redo work, and that solving by eye
   hides who's stranded.
-- That the report waits for an open sheet, and that waiting changes nothing that's saved.
+- That the report waits for an open sheet, and that waiting changes nothing that's saved. What the
+  main button reads meanwhile.
 - That the game and the stars are saved, that a save from the first version is still read, and that
   a reload doesn't take a new floor away.
 - That a game isn't given up unasked, and that no control on any screen changes a save that its tab

@@ -63,7 +63,7 @@ table Step | label: Str            | note: Str {
 
 // One button does whatever comes next, so that it keeps the focus from step to step.
 view MainButton() {
-  live step: Step = if inspection.visit is not none {
+  live step: Step = if inspection.is_walking {
     :skip
   } else if state.game.is_passed {
     :go_on
