@@ -65,7 +65,7 @@ These hold for a tower of any height, whenever the call returns.
 | An inspection passes just when everyone has a route out. A failure adds exactly one floor, on top, and leaves the others as they were. | game.stet, design/extension.stet, rules/attic.stet |
 | A game never loses a floor, and doesn't change once it has passed. | game.stet |
 | After a hint, more floors agree with the solution, counting up from the ground. It moves one floor, and the others keep their order and their poses. | rules/puzzle.stet, game.stet |
-| A hint costs "Took no hints" just when it moves a floor, or answers while the stranded list is hidden. An answer that moves no floor changes nothing else in the game. That the page tells it whether the list is hidden is only tested. | game.stet |
+| Until the pass, a hint costs "Took no hints" just when it moves a floor, or answers while the stranded list is hidden. An answer that moves no floor changes nothing else in the game. That the page tells it whether the list is hidden is only tested. | game.stet |
 | A game starts with three stars. A failure, such a hint, and showing the stranded list between the first move and the pass each cost their own. Nothing else costs one, and none comes back. | game.stet, progress.stet |
 | A pass raises its own tower's record, if it's better, and changes no other. Once it's been read, no record is ever lowered or dropped. | progress.stet |
 | No entry of more than three stars is read from a save, and a tower has the stars of its best entry. That the sound ones are all read is only tested. | progress.stet |
