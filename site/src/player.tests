@@ -27,7 +27,9 @@ pub fn stranded_names(tab: BrowserTab) -> List<Text> { tab.texts(css(".roll .str
 pub fn free_names(tab: BrowserTab) -> List<Text> { tab.texts(css(".roll .free li")) }
 
 // How many stars are drawn for a tower in the street.
-pub fn stars_of(tab: BrowserTab, name: Str) -> Int { tab.count(css("[aria-label^='{name}'] .earned")) }
+pub fn stars_of(tab: BrowserTab, name: Str) -> Int {
+  tab.count(css("[aria-label^='{name}'] .earned"))
+}
 
 pub fn solve_gatehouse(tab: BrowserTab) {
   tab.click("Move Teal down")
