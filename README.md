@@ -45,6 +45,38 @@ It's written in Stet, whose pages are experimental. It has only been tried in Ch
 - A browser has no lock on its storage, so of two saves that are milliseconds apart, one may be
   lost.
 
+### Stack and Plans
+
+- Two buttons switch how the tower is shown. Stack, the exploded view, is the default. Plans shows
+  every floor from above, in reading order from the lobby up, with the same buttons and keys.
+- Both always show the same tower, and solving by eye hides as much in one as in the other.
+- In Plans, a tenant's route is drawn on each floor that it crosses. Its flights are numbered, at
+  both ends, in the order that they're walked.
+- Switching isn't a move, and changes nothing in the game, in this tab or another. The choice
+  outlasts a reload and a change of tower, and all tabs share it. A damaged choice is Stack.
+- The inspector's walk always plays in the stack. The two buttons are disabled until the report is
+  closed, and then Plans comes back.
+
+### Bolts
+
+- Any floor can be bolted to the one just below it, whether or not they fit, by its button or by B.
+  Bolting and unbolting are moves like any other, for Undo, Redo and the stars.
+- Floors that are bolted together are a block. They stay directly on each other, and the same stairs
+  connect between them. Turning, mirroring or moving one does that to them all, as one move.
+- Up and down go past the whole of the next block or loose floor. A drag carries the whole block,
+  and nothing lands inside one.
+- A block that includes the lobby is fixed. It can be unbolted, but not turned, mirrored, moved or
+  passed. A button that would do nothing is disabled, and such a key or drag counts no move.
+- A hint puts the same floor right whatever is bolted. It takes out that floor's bolts, even if it
+  only turns it, and the bolt between any two floors that it goes in between. It says how many it
+  took, and one Undo brings them back.
+- In play, a bolt goes only by Unbolt, Undo, Redo or such a hint. A failed inspection keeps the
+  bolts, and its floor arrives loose, though it may belong inside a block. Bolts can't change during
+  the inspector's visit, or after a pass.
+- Bolts have no say in who's stranded, or in the verdict.
+- Bolts are saved with the game, and a new game or an older save has none. If any is damaged, is
+  listed twice, or doesn't match how its two floors lie, they're all dropped and the rest is kept.
+
 ## The rules it keeps
 
 ### Proved
