@@ -97,6 +97,21 @@ pub fn Tower.restack(edit self, from: Int, to: Int) {
   @stack.insert(to, @stack.remove(from))
 }
 
+// The floors in `low..middle` change places with those in `middle..high`.
+pub fn Tower.swap_runs(edit self, low: Int, middle: Int, high: Int) {
+  require 0 < low <= middle <= high <= @stack.size
+  claim @plans == old @plans
+  claim every level, was in old @stack { @stack[swapped_level(level, low, middle, high)] == was }
+
+  @stack = @stack[..low] + @stack[middle..high] + @stack[low..middle] + @stack[high..]
+}
+
+// Where that takes the floor at this level.
+pub spec fn swapped_level(level: Int, low: Int, middle: Int, high: Int) -> Int {
+  if low <= level < middle { return level + (high - middle) }
+  if middle <= level < high { level - (middle - low) } else { level }
+}
+
 // How all of the floors but one lie, from the ground up.
 pub spec fn Tower.apart_from(self, id: Int) -> List<Placement> {
   if @level_of(id) is some(level) { @stack[..level] + @stack[level + 1..] } else { @stack }
