@@ -3,6 +3,8 @@ import json
 import test_tabs { css, open_blank_tab }
 import ./game { Game }
 import ./progress { Progress }
+import ./rules/assembly { Assembly }
+import ./rules/grid
 
 // The first tower has three stars, the second has two, and the third is being solved by eye.
 fn played() -> Progress {
@@ -11,7 +13,7 @@ fn played() -> Progress {
   for number in 0..2 {
     var game = Game(number)
     for _ in 0..number { _ = game.take_hint(false) }
-    game.rearrange(copy game.puzzle.solution)
+    game.rearrange(Assembly(game.puzzle.solution))
     game.inspect(0)
     progress.take_note(game)
   }
@@ -160,4 +162,28 @@ test "whichever of the game, the stars and the switch are damaged, the others ar
 test "a sound save is read as it was, and text that isn't a save isn't read" {
   expect Progress.read(json.encode(played())) == played()
   expect Progress.read(each("", "null", `{}`, `{"records":7}`)) is none
+}
+
+// The third tower has a mirrored floor, and two bolts.
+fn bolted() -> Progress {
+  var progress = played(), game = Game(2)
+  var next = game.assembly()
+  next.twist(2, grid.mirrored)
+  for level in [2, 3] { next.toggle_bolt(level) }
+  game.rearrange(next)
+  progress.take_note(game)
+  progress
+}
+
+test "damage to the bolts costs all of them, and nothing else" {
+  (save, bolts) = (json.encode(bolted()), json.encode(bolted().game.bolts))
+  loose = Progress.read(save.replace(bolts, "[]")) else panic("that's sound")
+  expect loose.game.bolts.is_empty() and loose.game.puzzle == bolted().game.puzzle
+  expect loose.game.moves == 1 and loose.best_stars(1) == 2 and Progress.read(save) == bolted()
+
+  twice = json.encode(bolted().game.bolts + bolted().game.bolts)
+  lists = bad_entries.map(entry => "{bolts[..bolts.size - 1]},{entry}]")
+  saves = (lists + bad_entries + [twice, `"rust"`]).map(wrong => save.replace(bolts, wrong))
+    + wrong_values.flat_map(wrong => damaged(save, bolts, wrong))
+  for text in saves.filter(text => text != save) { expect Progress.read(text) == loose }
 }

@@ -3,9 +3,9 @@ import json { Json }
 import ./design/architect { Brief, Height, design }
 import ./design/commissions { Number, commissions }
 import ./design/extension
+import ./rules/assembly { Assembly, Bolt, all_hold }
 import ./rules/attic { has_roof_stair, reaches_roof }
 import ./rules/puzzle { Puzzle, is_solved }
-import ./rules/tower { Tower }
 
 pub type Game {
   // A tower that was made up on the spot has no number.
@@ -16,7 +16,10 @@ pub type Game {
   pub readonly failures: Size = 0,
   has_seen_stranded: Bool = false,
   pub readonly is_passed: Bool = false,
+  pub readonly bolts: List<Bolt> = [],
 }
+  // Floors that are bolted together are directly on each other, and lie as they did when bolted.
+  claim all_hold(@bolts, @puzzle.tower)
   // Only a tower that everyone can leave has a certificate.
   claim if @is_passed { is_solved(@puzzle.tower) }
   // There's always somewhere to build the next floor. A save is tested by the first of these.
@@ -27,6 +30,8 @@ pub type Game {
     @puzzle.tower.plans.starts_with(old @puzzle.tower.plans)
       and every merit: Merit { (old self).has(merit) or not @has(merit) }
   }
+  // Only a move or a hint changes the bolts.
+  claim every method except [rearrange, take_hint] { @bolts == old @bolts }
   // Nothing changes once the certificate is given.
   claim every method {
     if old @is_passed { self == old self }
@@ -35,7 +40,7 @@ pub type Game {
 pub Game is Json
 
 spec fn Game.is_fresh(self) -> Bool {
-  @moves == 0 and not @is_passed and every merit: Merit { @has(merit) }
+  @moves == 0 and not @is_passed and @bolts.is_empty() and every merit: Merit { @has(merit) }
 }
 
 pub fn Game.new(number: Number) -> Game {
@@ -72,12 +77,15 @@ pub fn Game.has_room_to_count(self) -> Bool {
 // The next tower in the street, if there is one.
 pub fn Game.next_number(self) -> Number? { Number.of(try @number + 1) }
 
-pub fn Game.rearrange(edit self, tower: Tower) {
-  require tower.plans == @puzzle.tower.plans and not @is_passed
-  claim @puzzle.tower == tower and @puzzle.solution == old @puzzle.solution
-  claim self == Game { ..old self, puzzle: @puzzle, moves: old @moves + 1 }
+pub fn Game.assembly(self) -> Assembly { Assembly(@puzzle.tower, bolts: @bolts) }
 
-  @puzzle.rearrange(tower)
+pub fn Game.rearrange(edit self, next: Assembly) {
+  require next.tower.plans == @puzzle.tower.plans and not @is_passed
+  claim @puzzle.tower == next.tower and @puzzle.solution == old @puzzle.solution
+  claim self == Game { ..old self, puzzle: @puzzle, bolts: next.bolts, moves: old @moves + 1 }
+
+  @puzzle.rearrange(next.tower)
+  @bolts = next.bolts
   @moves += 1
 }
 
@@ -106,10 +114,25 @@ pub fn Game.take_hint(edit self, shows_stranded: Bool) -> Size? {
     @puzzle.tower.apart_from(id) == (old self).puzzle.tower.apart_from(id)
   }
 
+  // It takes out that floor's bolts, and the one that held something else on the floor below it.
+  claim if result is some(level) {
+    (id, below) = (@puzzle.tower.stack[level].id, @puzzle.tower.stack[level - 1].id)
+    every bolt: Bolt {
+      @bolts.has(bolt)
+        == (old @bolts.has(bolt) and bolt.upper != id and bolt.lower != id and bolt.lower != below)
+    }
+  }
+
   // It counts as a move, and costs one star.
   claim if result is not none {
     not @has(:unaided)
-      and self == Game { ..old self, puzzle: @puzzle, moves: old @moves + 1, hints: old @hints + 1 }
+      and self == Game {
+        ..old self,
+        puzzle: @puzzle,
+        bolts: @bolts,
+        moves: old @moves + 1,
+        hints: old @hints + 1,
+      }
   }
 
   hint = @puzzle.hint() else {
@@ -117,7 +140,7 @@ pub fn Game.take_hint(edit self, shows_stranded: Bool) -> Size? {
     return none
   }
 
-  @rearrange(hint.tower)
+  @rearrange(@assembly().after_pulling(hint.tower.stack[hint.level].id, hint.tower))
   @hints += 1
   hint.level
 }

@@ -1,4 +1,6 @@
-import ./paper { flipped, left_behind, sheet_of, turned }
+import ./bundles { Bundles }
+import ./paper { Layer, flipped, left_behind, on_paper, sheet_of, turned }
+import ./rules/assembly { Way }
 import ./rules/grid
 import ./rules/residents { stranded }
 
@@ -6,7 +8,7 @@ test "a failed inspection adds a floor, and the taller tower can still pass" {
   var game = Game(0)
   game.inspect(1)
   expect not game.is_passed and game.failures == 1 and game.puzzle.tower.height() == 4
-  game.rearrange(copy game.puzzle.solution)
+  game.rearrange(Assembly(game.puzzle.solution))
   game.inspect(2)
   expect game.is_passed and game.failures == 1 and game.puzzle.tower.height() == 4
 }
@@ -44,7 +46,7 @@ test "the stranded list matches a model on paper, whatever is played" (
       }
     }
 
-    game.rearrange(tower)
+    game.rearrange(Assembly(tower))
     expect stranded(tower.floors()).map(person => person.id).sorted() == left_behind(sheets)
   }
 
@@ -59,4 +61,75 @@ test "a saved game that could be solved, but never built on, isn't read" {
   expect json.try_decode<Game>(json.encode(game).replace(stairs, `"stairs":[]`)) is none
   expect json.try_decode<Puzzle>(json.encode(game.puzzle).replace(stairs, `"stairs":[]`))
     is not none
+}
+
+type Floor = Int where 0 <= it <= 5
+
+type Play =
+  | bolt(Floor)
+  | bolt_two(Floor, Floor)
+  | twist(Floor, is_mirror: Bool)
+  | shift(Floor, Way)
+  | drag(Floor, Floor)
+  | hint
+  | inspect
+
+// Makes one move, if it's allowed, both in the game and on paper.
+fn play(edit game: Game, edit model: Bundles, step: Play) {
+  var next = game.assembly()
+  ids = model.layers().map(layer => layer.id)
+  match step {
+    :bolt(level) => if model.toggle(ids[level]) { next.toggle_bolt(level) }
+    :bolt_two(a, b) => for level in [a, b] {
+      if model.toggle(ids[level]) { next.toggle_bolt(level) }
+    }
+    :twist(level, is_mirror) => {
+      moved = model.twist(ids[level], it => if is_mirror { flipped(it) } else { turned(it) })
+      expect next.is_movable(level) == moved
+      if moved {
+        next.twist(level, if is_mirror { grid.mirrored } else { grid.clockwise })
+      }
+    }
+    :shift(level, way) => {
+      moved =
+        model.carry(ids[level], model.index_of(ids[level]) + (if way == :up { 1 } else { -1 }))
+      expect next.can_restack(level, next.level_beyond(level, way)) == moved
+      if moved { next.restack(level, next.level_beyond(level, way)) }
+    }
+    :drag(from, past) => {
+      moved = model.carry(ids[from], model.index_of(ids[past]))
+      expect next.can_restack(from, past) == moved
+      if moved { next.restack(from, past) }
+    }
+    :hint => {
+      if game.take_hint(true) is some(level) { expect level == model.hint(game.puzzle.solution) }
+      return
+    }
+    :inspect => {
+      game.inspect(1)
+      if game.is_passed { return }
+      model.all.push([Layer { id: ids.size, sheet: sheet_of(game.puzzle.tower.plans[ids.size]) }])
+      return
+    }
+  }
+
+  game.rearrange(next)
+}
+
+const folly = Game(11)
+
+test "bolted floors move as bundles of paper do, and hints still lead to a pass" (
+  steps: [Play; 14],
+) {
+  set_time_limit(120s)
+  var game = folly, model = Bundles(folly.puzzle.tower)
+  for step in steps[..] + List.filled(steps.size + 6, Play.hint) {
+    if game.is_passed { break }
+    play(edit game, edit model, step)
+    expect on_paper(game.puzzle.tower) == model.layers()
+    expect game.bolts.map(bolt => (bolt.upper, bolt.lower)).sorted() == model.bolts().sorted()
+  }
+
+  game.inspect(2)
+  expect game.is_passed and left_behind(model.layers().map(layer => layer.sheet)).is_empty()
 }

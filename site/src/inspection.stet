@@ -1,12 +1,12 @@
 // The inspector's visit, as it plays out on the screen. The game has its verdict from the moment of
 // the call, and the page goes on showing the tower as it was until the report is closed.
 import ./picture/procession { Procession }
-import ./rules/tower { Tower }
+import ./rules/assembly { Assembly }
 
 // How long everyone stands still before the report.
 const pause_seconds = 1.0
 
-pub data Visit { tower: Tower, procession: Procession }
+pub data Visit { assembly: Assembly, procession: Procession }
 
 pub var visit: Visit? = none
 pub var seconds = 0.0
@@ -15,8 +15,8 @@ live end_seconds = (@visit?.procession.seconds() else 0.0) + pause_seconds
 pub live is_walking = @visit is not none and @seconds < @end_seconds
 pub live has_report = @visit is not none and not @is_walking
 
-pub fn begin(tower: Tower) {
-  @visit = Visit { tower, procession: Procession(tower.floors()) }
+pub fn begin(assembly: Assembly) {
+  @visit = Visit { assembly, procession: Procession(assembly.tower.floors()) }
   @seconds = 0.0
   if Window.matches_media("(prefers-reduced-motion: reduce)") { skip() }
 }

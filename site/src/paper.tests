@@ -2,6 +2,7 @@
 // which it turns and mirrors as one would a sheet of paper.
 import ./rules/grid { Cell }
 import ./rules/plan { Plan }
+import ./rules/tower { Tower }
 
 pub data Square { room: u8, has_stair: Bool, has_opening: Bool, tenants: List<Size> }
 pub type Sheet = List<List<Square>>
@@ -18,6 +19,18 @@ pub fn sheet_of(plan: Plan) -> Sheet {
 pub fn turned(sheet: Sheet) -> Sheet { List.filled_by(5, x => sheet.reversed().map(row => row[x])) }
 
 pub fn flipped(sheet: Sheet) -> Sheet { sheet.map(row => row.reversed()) }
+
+// One floor of the paper tower.
+pub data Layer { id: Size, sheet: Sheet }
+
+pub fn on_paper(tower: Tower) -> List<Layer> {
+  tower.stack.map(placed => {
+    var sheet = sheet_of(tower.plans[placed.id])
+    if placed.pose.is_mirrored { sheet = flipped(sheet) }
+    for _ in 0..placed.pose.turns { sheet = turned(sheet) }
+    Layer { id: placed.id, sheet }
+  })
+}
 
 fn leads_up(sheets: [Sheet], level: Int, x: Int, y: Int) -> Bool {
   0 <= level < sheets.size - 1

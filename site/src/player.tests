@@ -16,6 +16,7 @@ import json
 import test_tabs { BrowserTab, css }
 import ./game { Game }
 import ./progress { Progress }
+import ./rules/assembly { Assembly }
 
 // From the top down, as they're shown.
 pub fn floor_order(tab: BrowserTab) -> List<Text> { tab.texts(css(".storey h2")) }
@@ -40,7 +41,7 @@ pub fn solve_gatehouse(tab: BrowserTab) {
 // The Gatehouse, solved by eye in this many moves.
 pub fn solved_save(moves: Int) -> Text {
   var kept = Progress(), solved = Game(0)
-  for _ in 0..moves { solved.rearrange(copy solved.puzzle.solution) }
+  for _ in 0..moves { solved.rearrange(Assembly(solved.puzzle.solution)) }
   kept.show_stranded(false)
   kept.take_note(solved)
   json.encode(kept)

@@ -53,7 +53,7 @@ fn decode<T: Json>(part: RawJson?) -> T? { json.try_decode<T>((try part).text())
 // Returns none if no part can be decoded.
 fn salvage(text: Str) -> Progress? {
   parts = try json.try_decode<Parts>(text)
-  game = decode<Game>(parts.game)
+  game = decode<Game>(parts.game) else without_bolts(parts.game)
   entries = decode<List<RawJson>>(parts.records)
   shows_stranded = decode<Bool>(parts.shows_stranded)
   if game is none and entries is none and shows_stranded is none { return none }
@@ -63,6 +63,13 @@ fn salvage(text: Str) -> Progress? {
     records: (entries else []).filter_map(entry => decode<Record>(entry)),
     shows_stranded: shows_stranded else true,
   }
+}
+
+// Damage to the bolts costs all of them, and nothing else in the game.
+fn without_bolts(game: RawJson?) -> Game? {
+  var fields = try decode<Map<Text, RawJson>>(game)
+  _ = fields.swap_remove("bolts")
+  json.try_decode<Game>(json.encode(fields))
 }
 
 // Returns none if the tower has never passed.
@@ -115,6 +122,7 @@ fn as_watched(take game: Game, shows_stranded: Bool) -> Game {
   claim if shows_stranded and was.moves > 0 and not was.is_passed {
     (every merit: Merit { result.has(merit) == (was.has(merit) and merit != :by_eye) })
       and result.puzzle == was.puzzle
+      and result.bolts == was.bolts
       and result.moves == was.moves
       and result.number == was.number
       and not result.is_passed

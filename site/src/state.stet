@@ -6,10 +6,11 @@ import ./game { Game }
 import ./inspection
 import ./names { floor_name }
 import ./progress { Progress }
+import ./rules/assembly { Assembly, Way }
 import ./rules/grid { Cell, Pose }
 import ./rules/residents { Resident }
 import ./rules/routes { Spot, door, routes_to }
-import ./rules/tower { Tower, lobby }
+import ./rules/tower { lobby }
 
 live saved = storage.slot(
   "progress",
@@ -18,7 +19,7 @@ live saved = storage.slot(
   on.outside_change: forget_session(),
 )
 
-var history = undo.History<Tower>.new()
+var history = undo.History<Assembly>.new()
 
 // What the last hint said. It lasts until the game next changes.
 pub var advice: Text? = none
@@ -27,7 +28,8 @@ pub live progress = @saved.value
 pub live game = @progress.game
 
 // During a visit, the tower on the screen is still the one that was inspected.
-pub live tower = inspection.visit?.tower else @game.puzzle.tower
+pub live assembly = inspection.visit?.assembly else @game.assembly()
+pub live tower = @assembly.tower
 pub live new_floor = @game.puzzle.tower.stack.get(@tower.height())?.id
 
 pub live floors = @tower.floors()
@@ -97,50 +99,51 @@ pub fn start(new_game: Game, in_place_of: Game) -> Bool {
 
 pub fn twist(id: Size, change: Pose) {
   level = movable_level(id) else return
-  var next = copy @tower
+  var next = copy @assembly
   next.twist(level, change)
   play(next, id)
 }
 
-pub fn restack(id: Size, to: Int) {
+// Carries a floor's block past the block at this level.
+pub fn restack(id: Size, past: Int) {
   level = movable_level(id) else return
-  if to == level or not @tower.is_movable(to) { return }
-  var next = copy @tower
-  next.restack(level, to)
+  if not @assembly.can_restack(level, past) { return }
+  var next = copy @assembly
+  next.restack(level, past)
   play(next, id)
 }
 
-// Moves a floor up by some levels, or down if the number is negative.
-pub fn raise(id: Size, levels: Int) {
-  if movable_level(id) is some(level) { restack(id, level + levels) }
+// Carries a floor's block past the next one.
+pub fn shift(id: Size, way: Way) {
+  if movable_level(id) is some(level) { restack(id, @assembly.level_beyond(level, way)) }
 }
 
 fn movable_level(id: Size) -> Size? {
   level = try @tower.level_of(id)
-  if prepare_move() and @tower.is_movable(level) { level } else { none }
+  if prepare_move() and @assembly.is_movable(level) { level } else { none }
 }
 
-fn play(next: Tower, moved_id: Size) {
+fn play(next: Assembly, moved_id: Size) {
   attention.choose(moved_id)
-  @history.record(@tower)
+  @history.record(@assembly)
   change_game((edit it) => it.rearrange(next))
 }
 
 pub fn undo_move() {
-  var earlier = copy @tower
+  var earlier = copy @assembly
   if prepare_move() and @history.undo(edit earlier) {
     change_game((edit it) => it.rearrange(earlier))
   }
 }
 
 pub fn redo_move() {
-  var later = copy @tower
+  var later = copy @assembly
   if prepare_move() and @history.redo(edit later) { change_game((edit it) => it.rearrange(later)) }
 }
 
 pub fn take_hint() {
   if not prepare_move() { return }
-  before = copy @tower
+  before = copy @assembly
   level = change_game((edit it) => it.take_hint(@progress.shows_stranded)) else {
     @advice = "Everyone can get out already. Call the inspector!"
     return
@@ -154,7 +157,7 @@ pub fn take_hint() {
 
 pub fn call_inspector() {
   if not prepare_move() { return }
-  inspection.begin(@tower)
+  inspection.begin(@assembly)
   seed = Random.below(1_000_000_000)
   change_game((edit it) => it.inspect(seed))
   attention.end_trace()

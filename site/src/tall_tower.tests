@@ -4,12 +4,12 @@ import json
 import test_tabs { BrowserTab, css, open_blank_tab, role, wait }
 import ./game { Game }
 import ./names { floor_name, tenant_name }
-import ./paper { Place, Sheet, flipped, sheet_of, survey, tenants_in, turned }
+import ./paper { Layer, Place, flipped, on_paper, sheet_of, survey, tenants_in, turned }
 import ./picture/camera { middle_of, project }
 import ./player { floor_order, free_names, inspect, stranded_names }
 import ./progress { Progress }
+import ./rules/assembly { Assembly }
 import ./rules/grid
-import ./rules/tower { Tower }
 
 with test_tabs
 
@@ -29,18 +29,6 @@ fn open_game(game: Game) -> BrowserTab {
   tab.visit("/")
   tab.set_frame_rate(4)
   tab
-}
-
-// One floor of the paper tower.
-data Layer { id: Size, sheet: Sheet }
-
-fn on_paper(tower: Tower) -> List<Layer> {
-  tower.stack.map(placed => {
-    var sheet = sheet_of(tower.plans[placed.id])
-    if placed.pose.is_mirrored { sheet = flipped(sheet) }
-    for _ in 0..placed.pose.turns { sheet = turned(sheet) }
-    Layer { id: placed.id, sheet }
-  })
 }
 
 fn places_in(layers: [Layer]) -> List<Place> { survey(layers.map(layer => layer.sheet)) }
@@ -120,7 +108,7 @@ test "a tall tower matches the paper one after each hint, until it's solved" {
 
 fn solved_tall_game() -> Game {
   var game = tall_game()
-  game.rearrange(copy game.puzzle.solution)
+  game.rearrange(Assembly(game.puzzle.solution))
   game
 }
 
@@ -237,7 +225,7 @@ fn nearly_solved_game() -> Game {
   var game = solved_tall_game()
   var tower = copy game.puzzle.tower
   tower.twist(height - 1, grid.clockwise)
-  game.rearrange(tower)
+  game.rearrange(Assembly(tower))
   game
 }
 

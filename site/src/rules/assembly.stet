@@ -137,6 +137,14 @@ pub fn Assembly.restack(edit self, from: Int, past: Int) {
   }
 }
 
+// The same floors once one of them has been pulled out and put back, as `tower` shows.
+pub fn Assembly.after_pulling(self, id: Size, tower: Tower) -> Assembly {
+  Assembly {
+    tower,
+    bolts: @bolts.filter(bolt => bolt.upper != id and bolt.lower != id and bolt.holds_in(tower)),
+  }
+}
+
 // For as long as a bolt is in, the same stairs of its lower floor connect to its upper floor.
 // `cell` is on the lower floor's own plan, however that lies.
 pub proof fn same_stairs_connect(was: Tower, now: Tower, was_at: Int, now_at: Int, cell: Cell) {

@@ -38,8 +38,8 @@ pub fn run(action: Action) {
   match action {
     :above => choose_level(attention.level + 1)
     :below => choose_level(attention.level - 1)
-    :raise => state.raise(attention.floor_id, 1)
-    :lower => state.raise(attention.floor_id, -1)
+    :raise => state.shift(attention.floor_id, :up)
+    :lower => state.shift(attention.floor_id, :down)
     :turn_left => state.twist(attention.floor_id, grid.counterclockwise)
     :turn_right => state.twist(attention.floor_id, grid.clockwise)
     :mirror => state.twist(attention.floor_id, grid.mirrored)

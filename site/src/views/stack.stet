@@ -81,14 +81,14 @@ view Lift(id: Size, level: Size) {
     label="Move {name} up"
     icon={icons.chevron_up}
     disabled={not state.tower.is_movable(level + 1)}
-    on.click={state.raise(id, 1)}
+    on.click={state.shift(id, :up)}
   />
   <h2>{name}</h2>
   <Tool
     label="Move {name} down"
     icon={icons.chevron_down}
     disabled={not state.tower.is_movable(level - 1)}
-    on.click={state.raise(id, -1)}
+    on.click={state.shift(id, :down)}
   />
 }
 
