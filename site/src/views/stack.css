@@ -22,13 +22,6 @@
 .tag, .twists { display: flex; flex-direction: column; align-items: center; gap: 2px }
 .tag { width: var(--tag-width) }
 .twists { width: var(--twists-width); align-items: end }
-h2 { margin: 0; font: 600 1.05rem / 1.7rem var(--font-heading); color: var(--paint); white-space: nowrap; padding-inline: 0.55rem; border-radius: 1rem }
-.chosen h2 { background: var(--paint); color: #15122e }
-
-button { color: var(--paint); border-radius: 50%; position: relative }
-button:disabled { opacity: 0.2 }
-.twists button { background: #ffffff12 }
-button:hover:enabled { background: var(--paint); color: #15122e }
 
 .tower :global(.sortable) { display: block; margin: 0; padding: 0 }
 .tower :global(.sortable-row) { position: relative; display: block; padding: 0; border: 0; background: none; box-shadow: none; cursor: grab }
@@ -39,8 +32,8 @@ button:hover:enabled { background: var(--paint); color: #15122e }
 @container (width < 520px) {
   .tower { --tag-width: 2.25rem; --twists-width: 2.5rem }
   .tag { gap: 2rem }
-  button { width: 2.3rem; min-width: 0; height: 2.3rem; min-height: 0 }
-  h2 { position: absolute; left: 2.6rem; top: 0.2rem; font-size: 0.9rem }
+  .tower :global(.tool) { width: 2.3rem; min-width: 0; height: 2.3rem; min-height: 0 }
+  .tower :global(h2) { position: absolute; left: 2.6rem; top: 0.2rem; font-size: 0.9rem }
   .tower :global(.sortable-handle) { left: 0.25rem }
 }
 
@@ -48,5 +41,5 @@ button:hover:enabled { background: var(--paint); color: #15122e }
 .tower:has(:global(.lifted)) :global(:is(.reach, .trace)) { display: none }
 
 /* A locked tower can only be dragged by its handles, which are hidden. */
-.locked button, .locked :global(.sortable-handle) { visibility: hidden }
+.locked :global(:is(.tool, .sortable-handle)) { visibility: hidden }
 .locked :global(.sortable-row) { cursor: default }

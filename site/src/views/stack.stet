@@ -1,12 +1,11 @@
 // The exploded stack, with a row for each floor.
-import icons { Icon }
 import extra/sortable { Sortable }
 import ../attention
 import ../inspection
 import ../names { floor_name, floor_paint }
 import ../picture/camera { storey }
-import ../rules/grid
 import ../state
+import ./controls { Lift, Twists }
 import ./crowd { Crowd }
 import ./floor { Floor }
 import ./trace { TracedLine }
@@ -47,9 +46,7 @@ view Storey(id: Size) {
     class.chosen={id == attention.floor_id}
     on.click={attention.choose(id)}
   >
-    <div class="tag">
-      if level > 0 { <Lift id={id} level={level}/> } else { <h2>{floor_name(id)}</h2> }
-    </div>
+    <div class="tag"><Lift id={id} level={level}/></div>
     <Picture id={id} level={level}/>
     <div class="twists">
       if level > 0 { <Twists id={id}/> }
@@ -71,47 +68,4 @@ view Picture(id: Size, level: Size) {
       if inspection.visit is some(visit) { <Crowd procession={visit.procession}/> }
     }
   </svg>
-}
-
-// A floor's name, between the buttons that move it up and down.
-view Lift(id: Size, level: Size) {
-  name = floor_name(id)
-
-  <Tool
-    label="Move {name} up"
-    icon={icons.chevron_up}
-    disabled={not state.tower.is_movable(level + 1)}
-    on.click={state.shift(id, :up)}
-  />
-  <h2>{name}</h2>
-  <Tool
-    label="Move {name} down"
-    icon={icons.chevron_down}
-    disabled={not state.tower.is_movable(level - 1)}
-    on.click={state.shift(id, :down)}
-  />
-}
-
-view Twists(id: Size) {
-  name = floor_name(id)
-
-  <Tool
-    label="Turn {name} counterclockwise"
-    icon={icons.rotate_ccw}
-    on.click={state.twist(id, grid.counterclockwise)}
-  />
-  <Tool
-    label="Turn {name} clockwise"
-    icon={icons.rotate_cw}
-    on.click={state.twist(id, grid.clockwise)}
-  />
-  <Tool
-    label="Mirror {name}"
-    icon={icons.flip_vertical_2}
-    on.click={state.twist(id, grid.mirrored)}
-  />
-}
-
-view Tool(label: Str, icon: icons.Drawing, ...button) {
-  <button class="icon ghost" aria-label={label} data-tip={label} ...><Icon name={icon}/></button>
 }
