@@ -10,6 +10,8 @@
   --radius: 10px;
   --joined: #2fd39a;
   --blocked: #ff6b81;
+  --steel: #cfd6f2;
+  --plate: #cfd6f221;
   --font-heading: "Iowan Old Style", "Palatino Linotype", Palatino, Georgia, serif;
 }
 

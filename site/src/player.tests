@@ -21,6 +21,13 @@ import ./rules/assembly { Assembly }
 // From the top down, as they're shown.
 pub fn floor_order(tab: BrowserTab) -> List<Text> { tab.texts(css(".storey h2")) }
 
+// The bolts that are in, by their buttons and in the page's order, as "Teal from Coral".
+pub fn bolts(tab: BrowserTab) -> List<Text> {
+  labels = tab.screen().split_text("[Unbolt ").list()[1..].map(rest => Text(rest.cut(']').0))
+  expect tab.count(css(".bolted")) == labels.size
+  labels
+}
+
 pub fn figures(tab: BrowserTab) -> List<Text> { tab.texts(css(".figures li")) }
 
 pub fn stranded_names(tab: BrowserTab) -> List<Text> { tab.texts(css(".roll .stranded li")) }
@@ -36,6 +43,11 @@ pub fn solve_gatehouse(tab: BrowserTab) {
   tab.click("Move Teal down")
   tab.click("Mirror Coral")
   tab.click("Turn Coral counterclockwise")
+}
+
+pub fn choose_folly(tab: BrowserTab) {
+  tab.click("All towers")
+  tab.click("Escher's Folly")
 }
 
 // The Gatehouse, solved by eye in this many moves.

@@ -118,6 +118,15 @@ pub fn shift(id: Size, way: Way) {
   if movable_level(id) is some(level) { restack(id, @assembly.level_beyond(level, way)) }
 }
 
+// Bolts a floor to the one below, or unbolts it.
+pub fn toggle_bolt(id: Size) {
+  level = @tower.level_of(id) else return
+  if not prepare_move() or not @tower.is_movable(level) { return }
+  var next = copy @assembly
+  next.toggle_bolt(level)
+  play(next, id)
+}
+
 fn movable_level(id: Size) -> Size? {
   level = try @tower.level_of(id)
   if prepare_move() and @assembly.is_movable(level) { level } else { none }
@@ -152,7 +161,10 @@ pub fn take_hint() {
   @history.record(before)
   (placed, below) = (@tower.stack[level], @tower.stack[level - 1])
   attention.turn_to(placed.id)
-  @advice = "{floor_name(placed.id)} goes above {floor_name(below.id)}, this way round."
+  taken = before.bolts.size - @game.bolts.size
+  about_bolts = if taken > 0 { " It took out {taken.with_noun("bolt", "bolts")}." } else { "" }
+  @advice =
+    "{floor_name(placed.id)} goes above {floor_name(below.id)}, this way round.{about_bolts}"
 }
 
 pub fn call_inspector() {

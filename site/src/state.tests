@@ -1,6 +1,7 @@
 import test_tabs { BrowserTab, css, open_tab, role, wait }
 import ./player {
-  figures, floor_order, free_names, inspect, solve_gatehouse, solved_save, stars_of, stranded_names,
+  bolts, figures, floor_order, free_names, inspect, solve_gatehouse, solved_save, stars_of,
+  stranded_names,
 }
 
 with test_tabs
@@ -46,6 +47,7 @@ test "a tab that missed a failed inspection catches up, and doesn't take the new
   there.click("Call the inspector")
   buttons = [
     "Move Teal down", "Mirror Teal", "Undo", "Redo", "Hint", "Call the inspector", "Solve by eye",
+    "Bolt Teal to Coral",
   ]
   for button in buttons {
     here.store(:local, "progress", none)
@@ -283,7 +285,7 @@ test "a save from the first version of the page is still read" {
   tab.store(:local, "progress", first_version_save.utf8())
   tab.reload()
   expect figures(tab) == ["4 floors", "2 moves"]
-  expect stranded_names(tab) == ["Ada", "Dev", "Finn", "Hana", "Ivo"]
+  expect stranded_names(tab) == ["Ada", "Dev", "Finn", "Hana", "Ivo"] and bolts(tab) == []
   tab.click("All towers")
   expect stars_of(tab, "The Gatehouse") == 2
 }

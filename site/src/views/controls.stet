@@ -1,6 +1,7 @@
 // A floor's name and its buttons.
 import icons { Icon }
 import ../names { floor_name }
+import ../rules/assembly { Way }
 import ../rules/grid
 import ../state
 
@@ -15,35 +16,62 @@ pub view Lift(id: Size, level: Size) {
   <Tool
     label="Move {name} up"
     icon={icons.chevron_up}
-    disabled={not state.tower.is_movable(level + 1)}
+    disabled={not can_shift(level, :up)}
     on.click={state.shift(id, :up)}
   />
   <h2>{name}</h2>
   <Tool
     label="Move {name} down"
     icon={icons.chevron_down}
-    disabled={not state.tower.is_movable(level - 1)}
+    disabled={not can_shift(level, :down)}
     on.click={state.shift(id, :down)}
   />
 }
 
-pub view Twists(id: Size) {
+fn can_shift(level: Size, way: Way) -> Bool {
+  state.assembly.can_restack(level, state.assembly.level_beyond(level, way))
+}
+
+pub view Twists(id: Size, level: Size) {
   name = floor_name(id)
+  is_fixed = not state.assembly.is_movable(level)
 
   <Tool
     label="Turn {name} counterclockwise"
     icon={icons.rotate_ccw}
+    disabled={is_fixed}
     on.click={state.twist(id, grid.counterclockwise)}
   />
   <Tool
     label="Turn {name} clockwise"
     icon={icons.rotate_cw}
+    disabled={is_fixed}
     on.click={state.twist(id, grid.clockwise)}
   />
   <Tool
     label="Mirror {name}"
     icon={icons.flip_vertical_2}
+    disabled={is_fixed}
     on.click={state.twist(id, grid.mirrored)}
+  />
+}
+
+pub view BoltButton(id: Size, level: Size) {
+  (name, below) = (floor_name(id), floor_name(state.tower.stack[level - 1].id))
+  is_bolted = state.assembly.is_bolted(level)
+
+  <Tool
+    id="bolt-{id}"
+    class="bolt"
+    class.tight={is_bolted}
+    label={if is_bolted { "Unbolt {name} from {below}" } else { "Bolt {name} to {below}" }}
+    icon={icons.bolt}
+    on.click={
+      state.toggle_bolt(id)
+
+      // In the stack, the floor has joined another row, where its button is drawn anew.
+      Window.focus("bolt-{id}")
+    }
   />
 }
 

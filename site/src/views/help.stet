@@ -17,6 +17,7 @@ pub type Action =
   | turn_left
   | turn_right
   | mirror
+  | bolt
   | undo
   | redo
   | help
@@ -29,6 +30,7 @@ pub const commands: List<Command<Action>> = [
   Command { id: :turn_left, label: "Turn it counterclockwise", keys: "left" },
   Command { id: :turn_right, label: "Turn it clockwise", keys: "right" },
   Command { id: :mirror, label: "Mirror it", keys: "m" },
+  Command { id: :bolt, label: "Bolt or unbolt it", keys: "b" },
   Command { id: :undo, label: "Undo", keys: "mod+z" },
   Command { id: :redo, label: "Redo", keys: "mod+shift+z" },
   Command { id: :help, label: "Show this sheet", keys: "?" },
@@ -43,6 +45,7 @@ pub fn run(action: Action) {
     :turn_left => state.twist(attention.floor_id, grid.counterclockwise)
     :turn_right => state.twist(attention.floor_id, grid.clockwise)
     :mirror => state.twist(attention.floor_id, grid.mirrored)
+    :bolt => state.toggle_bolt(attention.floor_id)
     :undo => state.undo_move()
     :redo => state.redo_move()
     :help => open()
@@ -69,6 +72,9 @@ pub view Help() {
         "Nobody can walk through a wall. Ada, who lives off the lobby, always has to climb at least two flights and come down on the other side."
       </li>
       <li>"Some stairs and openings lead nowhere, even in the solution."</li>
+      <li>
+        "Bolt a floor to the one below, and the two turn, mirror and move as one block. A block that includes the lobby is fixed. A hint takes out any bolts that are in its way, and says so."
+      </li>
       <li>
         "Call the inspector when everyone can get out. If anyone can't, you get one more floor."
       </li>

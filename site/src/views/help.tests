@@ -59,3 +59,10 @@ test "How to play says when a hint costs its star" {
     "That costs the same star while Solve by eye hides the stranded list, and is free while the list is shown.",
   )
 }
+
+test "How to play explains the bolts, and lists their key" {
+  tab = open_tab("/")
+  tab.click("How to play")
+  expect tab.has_text(css(".help"), "the two turn, mirror and move as one block.")
+  expect tab.has_text(css(".shortcuts"), "Bolt or unbolt it")
+}

@@ -23,7 +23,12 @@
 .tag { width: var(--tag-width) }
 .twists { width: var(--twists-width); align-items: end }
 
-.tower :global(.sortable) { display: block; margin: 0; padding: 0 }
+/* A block stands on one steel plate, and a strap runs through each bolt to the floor below. */
+.block { margin-inline: -1rem -0.5rem; padding-inline: 1rem 0.5rem; border-radius: 1rem; background: var(--plate); outline: 2px solid var(--steel); outline-offset: -4px }
+.seam { position: absolute; z-index: 1; right: var(--twists-width); top: 82%; display: grid; translate: 0 -50% }
+.seam.bolted::before { content: ""; position: absolute; inset: calc(50% - var(--storey) * 0.46) calc(50% - 4px); border: 1px solid #15122e; border-radius: 4px; background: var(--steel) }
+
+.tower :global(.sortable) { display: block; min-height: 0; margin: 0; padding: 0 }
 .tower :global(.sortable-row) { position: relative; display: block; padding: 0; border: 0; background: none; box-shadow: none; cursor: grab }
 .tower :global(.sortable-handle) { position: absolute; z-index: 1; left: -0.75rem; top: 50%; translate: 0 -50%; margin: 0 }
 
@@ -32,6 +37,7 @@
 @container (width < 520px) {
   .tower { --tag-width: 2.25rem; --twists-width: 2.5rem }
   .tag { gap: 2rem }
+  .block { margin-inline: -0.35rem; padding-inline: 0.35rem }
   .tower :global(.tool) { width: 2.3rem; min-width: 0; height: 2.3rem; min-height: 0 }
   .tower :global(h2) { position: absolute; left: 2.6rem; top: 0.2rem; font-size: 0.9rem }
   .tower :global(.sortable-handle) { left: 0.25rem }
@@ -40,6 +46,6 @@
 /* While a floor is in the air, no stair can say where it ends. */
 .tower:has(:global(.lifted)) :global(:is(.reach, .trace)) { display: none }
 
-/* A locked tower can only be dragged by its handles, which are hidden. */
-.locked :global(:is(.tool, .sortable-handle)) { visibility: hidden }
-.locked :global(.sortable-row) { cursor: default }
+/* Where no drag could move anything, only the handles can be dragged, and they're hidden. */
+.locked :global(.tool), .still :global(.sortable-handle) { visibility: hidden }
+.still :global(.sortable-row) { cursor: default }

@@ -1,39 +1,54 @@
-// The exploded stack, with a row for each floor.
+// The exploded stack, with a row for each block or loose floor.
 import extra/sortable { Sortable }
 import ../attention
 import ../inspection
 import ../names { floor_name, floor_paint }
 import ../picture/camera { storey }
 import ../state
-import ./controls { Lift, Twists }
+import ./controls { BoltButton, Lift, Twists }
 import ./crowd { Crowd }
 import ./floor { Floor }
 import ./trace { TracedLine }
 
 pub view Stack() {
-  live height = state.tower.height()
+  // The ids of each block's floors. The page runs downward, so both start from the top.
+  live blocks = state.assembly.blocks()
+    .reversed()
+    .map(it => state.tower.stack[it.bottom..it.top + 1].reversed().map(placed => placed.id))
 
-  // The list runs down the page, so it starts with the top floor.
-  live movable = state.tower.stack[1..].reversed().map(placed => placed.id)
+  // The last block is the lobby's.
+  live movable = @blocks[..@blocks.size - 1]
+  live can_drag = state.can_move and @movable.size > 1
+
+  fn drop(id: Size, index: Size) {
+    if state.tower.level_of(@movable[index][0]) is some(level) { state.restack(id, level) }
+  }
 
   <section
     class="tower"
     aria-label="The tower"
     class.locked={not state.can_move}
-    style.--floors={@height}
+    class.still={not @can_drag}
+    style.--floors={state.tower.height()}
   >
     <Sortable
       items={@movable}
-      id={id => id}
-      name={id => floor_name(id)}
+      id={ids => ids[ids.size - 1]}
+      name={ids => ids.map(floor_name).join(" and ")}
       label="Floors"
-      by_handle_only={not state.can_move}
-      on.move={state.restack(value.id, @height - 1 - value.to.index)}
+      by_handle_only={not @can_drag}
+      on.move={drop(value.id, value.to.index)}
     >
-      view row(id) { <Storey id={id}/> }
+      view row(ids) { <Block ids={ids}/> }
     </Sortable>
-    <Storey id={0}/>
+    <Block ids={@blocks[@blocks.size - 1]}/>
   </section>
+}
+
+view Block(ids: [Size]) {
+  <div class.block={ids.size > 1}>
+    for id in ids { <Storey id={id}/> }
+  </div>
 }
 
 view Storey(id: Size) {
@@ -49,8 +64,13 @@ view Storey(id: Size) {
     <div class="tag"><Lift id={id} level={level}/></div>
     <Picture id={id} level={level}/>
     <div class="twists">
-      if level > 0 { <Twists id={id}/> }
+      if level > 0 { <Twists id={id} level={level}/> }
     </div>
+    if level > 0 {
+      <div class="seam" class.bolted={state.assembly.is_bolted(level)}>
+        <BoltButton id={id} level={level}/>
+      </div>
+    }
   </div>
 }
 
