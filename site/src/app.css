@@ -11,6 +11,7 @@
 }
 
 .site { container-type: inline-size; align-self: end }
+.site.flat { align-self: center }
 .left, .right { display: flex; flex-direction: column; gap: 1rem }
 
 @media (width >= 1000px) {

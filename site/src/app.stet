@@ -3,7 +3,9 @@ import widgets/shortcuts
 import widgets/tooltips
 import ./inspection
 import ./state
+import ./viewpoint
 import ./views/blueprint { Blueprint }
+import ./views/board { Board }
 import ./views/desk { Desk }
 import ./views/help
 import ./views/picker
@@ -12,8 +14,9 @@ import ./views/roll { Roll }
 import ./views/skyline { Skyline }
 import ./views/stack { Stack }
 
-// Every save goes through the one function that checks whether this tab has missed another's.
-claim never uses Storage.set except [state.save]
+// Every save of the game goes through the one function that checks whether this tab has missed
+// another's. The choice of view has a slot of its own.
+claim never uses Storage.set except [state.save, viewpoint.choose]
 
 view Page() {
   var listener = shortcuts.Listener()
@@ -24,7 +27,12 @@ view Page() {
   >
     <Skyline/>
     <div class="left"><Desk/></div>
-    <div class="site"><Stack/></div>
+    <div class="site" class.flat={viewpoint.shown == :plans}>
+      match viewpoint.shown {
+        :stack => <Stack/>
+        :plans => <Board/>
+      }
+    </div>
     <div class="right"><Roll/><Blueprint/></div>
     // The report waits for any sheet that was opened during the walk.
     if inspection.has_report and not picker.is_open and not help.is_open { <Report/> }

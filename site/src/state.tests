@@ -284,7 +284,7 @@ test "a save from the first version of the page is still read" {
   tab = open_tab("/")
   tab.store(:local, "progress", first_version_save.utf8())
   tab.reload()
-  expect figures(tab) == ["4 floors", "2 moves"]
+  expect figures(tab) == ["4 floors", "2 moves"] and floor_order(tab).size == 4
   expect stranded_names(tab) == ["Ada", "Dev", "Finn", "Hana", "Ivo"] and bolts(tab) == []
   tab.click("All towers")
   expect stars_of(tab, "The Gatehouse") == 2

@@ -1,13 +1,13 @@
 .blueprint { display: grid; justify-items: center; gap: 0.5rem; margin: 0; padding: 0.75rem; border: 1px solid var(--line); border-radius: 12px; background: #12143ccc }
 figcaption { margin: 0; color: var(--faint) }
 figcaption strong { font: 600 1.05rem var(--font-heading); color: var(--paint) }
-.plan { width: min(100%, clamp(9rem, 26dvh, 15rem)) }
+.blueprint .plan { width: min(100%, clamp(9rem, 26dvh, 15rem)) }
 
 .cell { fill: #2b3160; stroke: #ffffff14 }
 .cell.lit { fill: #fbe3ae; stroke: #b9843a38 }
 .walls { stroke: var(--paint); stroke-width: 4; stroke-linecap: round }
 .door { stroke: var(--joined); stroke-width: 7 }
-text { font-size: 11px; font-weight: 700; text-anchor: middle; fill: white; stroke: #15122e; stroke-width: 3; stroke-linejoin: round; paint-order: stroke }
+text { font-size: var(--name-size, 11px); font-weight: 700; text-anchor: middle; fill: white; stroke: #15122e; stroke-width: 3; stroke-linejoin: round; paint-order: stroke }
 
 .wheel { fill: #dfe2f5; stroke: #2b3160 }
 .spokes { stroke: #2b3160; stroke-width: 1.3 }

@@ -24,15 +24,7 @@ pub view Blueprint() {
 
   <figure class="blueprint paint-{floor_paint(id)}">
     <figcaption><strong>{floor_name(id)}</strong>" from above"</figcaption>
-    <svg
-      class="plan"
-      viewBox="-104 -104 208 208"
-      role="img"
-      aria-label="The plan of {floor_name(id)}"
-    >
-      <Outline level={level}/>
-      <Marks level={level}/>
-    </svg>
+    <FloorPlan level={level} aria-label="The plan of {floor_name(id)}"/>
     <ul class="legend">
       for symbol in Symbol.all {
         <li>
@@ -42,6 +34,13 @@ pub view Blueprint() {
       }
     </ul>
   </figure>
+}
+
+pub view FloorPlan(level: Size, ...svg) {
+  <svg class="plan" viewBox="-104 -104 208 208" role="img" ...>
+    <Outline level={level}/>
+    <Marks level={level}/>
+  </svg>
 }
 
 view Outline(level: Size) {

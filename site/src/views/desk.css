@@ -9,6 +9,8 @@ h2 { margin: 0; font: 600 1.5rem / 1.2 var(--font-heading) }
 
 .desk .figures { display: flex; flex-wrap: wrap; gap: 0.2rem 1rem; margin-top: -0.6rem; padding: 0; list-style: none; color: var(--faint) }
 .figures li { margin: 0 }
+.viewpoints { display: flex; width: auto }
+.viewpoints button { flex: 1 }
 .tools { display: flex; gap: 0.5rem }
 .tools button { flex: 1; padding-inline: 0.5rem }
 
@@ -25,6 +27,7 @@ nav button { padding-inline: 0.6rem }
   .desk { grid-template-columns: 1fr auto; align-items: center; gap: 0.5rem }
   h1 { grid-area: 1 / 1 / 2 / 3; font-size: 1.55rem; pointer-events: none }
   nav { grid-area: 1 / 2; justify-content: end }
+  .viewpoints { grid-column: 1 / -1 }
   .pitch { grid-column: 1 / -1; font-size: 0.9rem; line-height: 1.35 }
   hgroup { padding: 0; border: 0 }
   hgroup p { font-size: 0.68rem }

@@ -2,6 +2,7 @@
 import icons { Icon }
 import ../inspection
 import ../state
+import ../viewpoint { Viewpoint }
 import ./help
 import ./picker
 
@@ -25,6 +26,7 @@ pub view Desk() {
       <li>{state.tower.height().with_noun("floor", "floors")}</li>
       <li>{state.game.moves.with_noun("move", "moves")}</li>
     </ul>
+    <Viewpoints/>
     <div class="dock"><Tools/><MainButton/></div>
     <nav>
       <button class="ghost" aria-label="All towers" on.click={picker.open()}>
@@ -35,6 +37,21 @@ pub view Desk() {
       </button>
     </nav>
   </header>
+}
+
+view Viewpoints() {
+  <div class="segmented viewpoints" role="group" aria-label="View">
+    for choice in Viewpoint.all {
+      <button
+        aria-pressed={choice == viewpoint.shown}
+        disabled={not viewpoint.can_choose}
+        on.click={viewpoint.choose(choice)}
+      >
+        <Icon name={if choice == :stack { icons.layers } else { icons.layout_grid }}/>
+        {choice.label}
+      </button>
+    }
+  </div>
 }
 
 view Tools() {

@@ -63,7 +63,7 @@ pub view Help() {
     <h2 tabindex="-1" autofocus>"How to play"</h2>
     <ul>
       <li>
-        "Turn and mirror a floor with the buttons on its right. Drag it, or use the arrows by its name, to restack it. The lobby stays put."
+        "Turn and mirror a floor with its round buttons. Drag it in the stack, or use the arrows by its name, to restack it. The lobby stays put."
       </li>
       <li>
         "A stair connects only to an opening in exactly the same cell of the next floor. Then it turns green, and can be walked both ways. A red cross shows where one hits the ceiling."
@@ -72,6 +72,9 @@ pub view Help() {
         "Nobody can walk through a wall. Ada, who lives off the lobby, always has to climb at least two flights and come down on the other side."
       </li>
       <li>"Some stairs and openings lead nowhere, even in the solution."</li>
+      <li>
+        "Stack and Plans are two views of the same tower, and switching isn't a move. Plans shows every floor from above, in reading order from the lobby up, with the same buttons and keys."
+      </li>
       <li>
         "Bolt a floor to the one below, and the two turn, mirror and move as one block. A block that includes the lobby is fixed. A hint takes out any bolts that are in its way, and says so."
       </li>

@@ -60,9 +60,10 @@ test "How to play says when a hint costs its star" {
   )
 }
 
-test "How to play explains the bolts, and lists their key" {
+test "How to play explains the board and the bolts, and lists the key for a bolt" {
   tab = open_tab("/")
   tab.click("How to play")
+  expect tab.has_text(css(".help"), "Plans shows every floor from above")
   expect tab.has_text(css(".help"), "the two turn, mirror and move as one block.")
   expect tab.has_text(css(".shortcuts"), "Bolt or unbolt it")
 }

@@ -1,0 +1,169 @@
+import test_tabs { BrowserTab, css, open_blank_tab, open_tab, role, wait }
+import ../player { bolts, choose_folly, figures, floor_order, inspect, stranded_names }
+
+with test_tabs
+
+// The names on the board, which there are none of in the stack.
+fn plans(tab: BrowserTab) -> Text { tab.texts(css(".board h2")).join(" ") }
+
+fn pressed(tab: BrowserTab) -> List<Text> { tab.texts(css(".viewpoints [aria-pressed='true']")) }
+
+// Expects the sheets to be in reading order, with this many to a row, and no wider than the window.
+fn expect_rows_of(tab: BrowserTab, columns: Int) {
+  boxes = tab.bounding_boxes(css(".sheet"))
+  for i in 1..boxes.size {
+    (last, box) = (boxes[i - 1], boxes[i])
+    if i % columns == 0 {
+      expect box.x == boxes[0].x and box.y >= last.y + last.height
+    } else {
+      expect box.y == last.y and box.x > last.x + last.width - 1.0
+    }
+  }
+
+  expect not tab.overflows_horizontally(css("html"))
+}
+
+fn expect_all_in_view(tab: BrowserTab, floors: Int) {
+  wait(500ms)
+  expect_rows_of(tab, 3)
+  boxes = tab.bounding_boxes(css(".sheet :is(.plan, h2, button)"))
+  expect boxes.size == 2 * floors + 6 * (floors - 1)
+  expect boxes.all(box => box.y >= 0.0 and box.y + box.height <= 800.0)
+  expect tab.bounding_box(css("html")).height <= 800.0
+  expect tab.bounding_boxes(css(".sheet .plan")).all(box => box.width >= 175.0)
+  expect tab.bounding_boxes(css(".sheet text")).all(box => box.height >= 12.0)
+}
+
+test "a laptop has every plan in view, and the choice outlasts a reload and a change of tower" {
+  set_time_limit(120s)
+  tab = open_tab("/")
+  tab.resize(1280, 800)
+  choose_folly(tab)
+  expect pressed(tab) == ["Stack"] and plans(tab) == ""
+  tab.click("Plans")
+  expect plans(tab) == "Lobby Coral Teal Plum Moss Sky Rose" and figures(tab)[1] == "0 moves"
+  expect_all_in_view(tab, 7)
+
+  tab.click("Move Teal down")
+  tab.reload()
+  expect plans(tab) == "Lobby Teal Coral Plum Moss Sky Rose" and figures(tab)[1] == "1 move"
+  expect pressed(tab) == ["Plans"] and floor_order(tab) == []
+  tab.click("Stack")
+  expect floor_order(tab).reversed().join(" ") == "Lobby Teal Coral Plum Moss Sky Rose"
+  expect figures(tab)[1] == "1 move"
+
+  for step in ["Plans", "All towers", "8 floors", "Give up"] { tab.click(step) }
+  expect_all_in_view(tab, 8)
+}
+
+test "a phone has two plans to a row, and a block doesn't widen either view" {
+  set_time_limit(120s)
+  tab = open_tab("/")
+  for step in ["All towers", "8 floors", "Bolt Teal to Coral"] { tab.click(step) }
+  for width in [340, 390] {
+    tab.resize(width, 800)
+    tab.click("Plans")
+    wait(1s)
+    expect_rows_of(tab, 2)
+    buttons = tab.bounding_boxes(css(".sheet button"))
+    expect buttons.all(box => box.x >= 0.0 and box.x + box.width <= F64(width))
+    expect buttons.all(box => buttons.count(other => other.overlaps(box)) == 1)
+    tab.click("Stack")
+    expect not tab.overflows_horizontally(css("html"))
+  }
+}
+
+fn stairs_from_teal(tab: BrowserTab) -> Int { tab.count(css("#floor-2 .mark-stair.joined")) }
+
+test "a block turns and mirrors as one on the board, where solving by eye lights no room" {
+  set_time_limit(120s)
+  is_by_eye = each(false, true)
+  tab = open_tab("/")
+  if is_by_eye { tab.click("Solve by eye") }
+  for step in ["Plans", "Move Teal down", "Turn Teal clockwise"] { tab.click(step) }
+  steps = [
+    ("Mirror Coral", 5),
+    ("Bolt Coral to Teal", 5),
+    ("Turn Coral counterclockwise", 0),
+    ("Mirror Teal", 5),
+    ("Mirror Coral", 0),
+  ]
+  for i, (step, stranded) in steps {
+    tab.click(step)
+    expect stairs_from_teal(tab) == 3 and figures(tab)[1] == "{i + 3} moves"
+    expect (tab.count(css(".lit")) == 0) == is_by_eye
+    expect stranded_names(tab).size == (if is_by_eye { 0 } else { stranded })
+  }
+
+  inspect(tab)
+  expect tab.count(css(".report .earned")) == (if is_by_eye { 3 } else { 2 })
+  tab.click("Admire it")
+  expect tab.count(css(".board .lit")) == 75 and not tab.is_visible("Mirror Teal")
+}
+
+test "the walk plays in the stack, and the board comes back with its bolts and a loose floor" {
+  set_time_limit(120s)
+  tab = open_tab("/")
+  for step in ["Plans", "Bolt Teal to Coral", "Call the inspector"] { tab.click(step) }
+  expect plans(tab) == "" and tab.count(css(".tower .crowd .figure")) == 5
+  expect pressed(tab) == ["Stack"] and tab.is_disabled("Plans")
+  tab.press("b")
+  expect tab.count(css(".bolted")) == 1 and not tab.is_visible("Unbolt Teal from Coral")
+  tab.click("Skip to the verdict")
+  expect plans(tab) == ""
+  tab.click("Back to work")
+  for _ in 0..2 {
+    expect plans(tab) == "Lobby Coral Teal Plum" and bolts(tab) == ["Teal from Coral"]
+    expect tab.is_enabled("Bolt Plum to Teal") and tab.is_disabled("Undo")
+    expect tab.texts(css(".holding h2")) == ["Coral"] and figures(tab)[1] == "1 move"
+    tab.reload()
+  }
+
+  for _ in 0..3 { tab.click("Hint") }
+  inspect(tab)
+  expect tab.is_visible("Passed")
+}
+
+test "the keys work on the board, on the floor whose plan was clicked" {
+  tab = open_tab("/")
+  tab.click("Plans")
+  tab.click(role(:img, "Teal floor"))
+  for key in ["shift+down", "up", "m", "left", "b"] { tab.press(key) }
+  expect plans(tab) == "Lobby Teal Coral" and tab.texts(css(".chosen h2")) == ["Coral"]
+  expect stranded_names(tab).is_empty() and bolts(tab) == ["Coral from Teal"]
+}
+
+test "switching changes nothing in the game, in this tab or another" {
+  (here, there) = (open_tab("/"), open_tab("/"))
+  for step in ["Mirror Teal", "Hint"] { here.click(step) }
+  wait(1s)
+  saved = here.stored(:local, "progress")
+  for (tab, view) in [(here, "Plans"), (there, "Stack"), (there, "Plans")] {
+    tab.click(view)
+    wait(1s)
+    expect pressed(here) == [view] and here.stored(:local, "progress") == saved
+    expect here.is_enabled("Undo") and here.is_visible("Teal goes above Lobby, this way round.")
+  }
+}
+
+test "a damaged choice of view is Stack, and costs nothing else" {
+  set_time_limit(120s)
+  tab = open_tab("/")
+  for step in ["Bolt Teal to Coral", "Plans"] { tab.click(step) }
+  expect tab.stored(:local, "view") == `"plans"`
+  for wrong in ["rust", `"rust"`, "", "7", "null", `{"plans":1}`] {
+    tab.store(:local, "view", wrong)
+    tab.reload()
+    expect pressed(tab) == ["Stack"] and bolts(tab) == ["Teal from Coral"]
+    tab.click("Plans")
+    expect plans(tab) == "Lobby Coral Teal"
+  }
+}
+
+test "the view can be switched when nothing can be saved" {
+  tab = open_blank_tab()
+  tab.set_storage_full(true)
+  tab.visit("/")
+  tab.click("Plans")
+  expect plans(tab) == "Lobby Coral Teal"
+}
