@@ -16,7 +16,9 @@ table Symbol | label: Str {
   overhead   | "Opening above"
 }
 
-fn flat(ground: Ground) -> Point { Point { x: ground.x * cell_width, y: ground.y * cell_width } }
+pub fn flat(ground: Ground) -> Point {
+  Point { x: ground.x * cell_width, y: ground.y * cell_width }
+}
 
 pub view Blueprint() {
   level = attention.level
@@ -36,10 +38,16 @@ pub view Blueprint() {
   </figure>
 }
 
-pub view FloorPlan(level: Size, ...svg) {
+// Its children are drawn over the marks, and under the tenants' names.
+pub view FloorPlan(level: Size, children: view() = view() {}, ...svg) {
   <svg class="plan" viewBox="-104 -104 208 208" role="img" ...>
     <Outline level={level}/>
     <Marks level={level}/>
+    children()
+    for tenant in state.floors[level].tenants key tenant.id {
+      at = flat(middle_of(tenant.home))
+      <text x={at.x} y={at.y + 4.0}>{tenant_name(tenant.id)}</text>
+    }
   </svg>
 }
 
@@ -60,10 +68,6 @@ view Outline(level: Size) {
   if level == door.level {
     step = middle_of(door.cell)
     <path class="door" d={line([flat(step.plus(-0.4, 0.5)), flat(step.plus(0.4, 0.5))])}/>
-  }
-  for tenant in plan.tenants key tenant.id {
-    at = flat(middle_of(tenant.home))
-    <text x={at.x} y={at.y + 4.0}>{tenant_name(tenant.id)}</text>
   }
 }
 

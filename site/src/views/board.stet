@@ -4,6 +4,7 @@ import ../names { floor_name, floor_paint }
 import ../state
 import ./blueprint { FloorPlan }
 import ./controls { BoltButton, Lift, Twists }
+import ./trace { TracedLegs }
 
 pub view Board() {
   <section class="board" aria-label="The tower" class.locked={not state.can_move}>
@@ -24,7 +25,9 @@ view Sheet(id: Size) {
     on.click={attention.choose(id)}
   >
     <div class="tag"><Lift id={id} level={level}/></div>
-    <FloorPlan level={level} aria-label="{floor_name(id)} floor"/>
+    <FloorPlan level={level} aria-label="{floor_name(id)} floor">
+      <TracedLegs level={level}/>
+    </FloorPlan>
     <div class="twists">
       if level > 0 {
         <BoltButton id={id} level={level}/>

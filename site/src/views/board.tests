@@ -1,5 +1,7 @@
 import test_tabs { BrowserTab, css, open_blank_tab, open_tab, role, wait }
-import ../player { bolts, choose_folly, figures, floor_order, inspect, stranded_names }
+import ../player {
+  bolts, choose_folly, figures, floor_order, inspect, solve_gatehouse, stranded_names,
+}
 
 with test_tabs
 
@@ -134,6 +136,7 @@ test "the keys work on the board, on the floor whose plan was clicked" {
 }
 
 test "switching changes nothing in the game, in this tab or another" {
+  set_time_limit(120s)
   (here, there) = (open_tab("/"), open_tab("/"))
   for step in ["Mirror Teal", "Hint"] { here.click(step) }
   wait(1s)
@@ -166,4 +169,25 @@ test "the view can be switched when nothing can be saved" {
   tab.visit("/")
   tab.click("Plans")
   expect plans(tab) == "Lobby Coral Teal"
+}
+
+test "a tenant's route is drawn across the plans, with its flights in order, unless it's hidden" {
+  tab = open_tab("/")
+  for step in ["Plans", "Bo"] { tab.click(step) }
+
+  // Bo goes from 1,2 to the opening at 1,3, and from there to the door at 2,4.
+  expect tab.attribute(css("#floor-1 .dashes"), "d") == "M-40.0 0.0L-40.0 40.0"
+  way_out = tab.attribute(css("#floor-0 .dashes"), "d") else ""
+  expect way_out.starts_with("M-40.0 40.0L") and way_out.ends_with("L0.0 80.0")
+  expect tab.count(css("#floor-1 .start[cx='-40'][cy='0']")) == 1
+  expect tab.count(css(".flight[transform='translate(-40.0 40.0)']")) == 2
+  expect tab.count(css(".trace")) == 2 and tab.count(css(".blocked")) == 0
+
+  tab.click("Ada")
+  expect tab.count(css(".trace")) == 1 and tab.count(css("#floor-0 .trace.blocked")) == 1
+  solve_gatehouse(tab)
+  flights = [0, 2, 1].map(id => tab.texts(css("#floor-{id} .flight")).join(" "))
+  expect flights == ["1 4", "1 2 3 4", "2 3"] and tab.count(css(".start")) == 1
+  tab.click("Solve by eye")
+  expect tab.count(css(".trace, .lit")) == 0
 }

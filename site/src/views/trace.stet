@@ -1,11 +1,13 @@
-// The route of the tenant who has been picked, as a line on the tower and as a sentence.
+// The route of the tenant who has been picked, as a line on the tower or its plans, and as a sentence.
 import ../attention
 import ../names { tenant_name }
-import ../picture/camera { line }
+import ../picture/camera { Point, line, middle_of }
+import ../picture/legs { legs_of }
 import ../picture/trail { point_of }
 import ../rules/residents { flights_in }
 import ../rules/routes { Spot, door }
 import ../state
+import ./blueprint { flat }
 
 pub view TracedLine() {
   route = attention.traced_route else return
@@ -16,6 +18,34 @@ pub view TracedLine() {
     <circle class="start" cx={start.x} cy={start.y - 11.0} r="23"/>
     <path class="casing" d={path}/>
     <path class="dashes" d={path}/>
+  </g>
+}
+
+// The parts of the route that are on one plan. A flight has its number at both of its ends.
+pub view TracedLegs(level: Size) {
+  route = attention.traced_route else return
+  all_legs = legs_of(route)
+
+  for i, leg in all_legs key i {
+    if leg.level != level { continue }
+    points = leg.cells.map(cell => flat(middle_of(cell)))
+    <g class="trace" class.blocked={route.last() != door}>
+      <path class="casing" d={line(points)}/>
+      <path class="dashes" d={line(points)}/>
+      if i == 0 {
+        <circle class="start" cx={points[0].x} cy={points[0].y} r="19"/>
+      } else {
+        <Flight number={i} at={points[0]}/>
+      }
+      if i < all_legs.size - 1 { <Flight number={i + 1} at={points[points.size - 1]}/> }
+    </g>
+  }
+}
+
+view Flight(number: Int, at: Point) {
+  <g class="flight" transform="translate({at.text()})">
+    <circle r="9"/>
+    <text y="4.5">"{number}"</text>
   </g>
 }
 
