@@ -2,11 +2,12 @@
 // That's tall enough for the names of both the floors and the tenants to run out.
 import json
 import test_tabs { BrowserTab, css, open_blank_tab, role, wait }
+import ./bundles { Bundles }
 import ./game { Game }
 import ./names { floor_name, tenant_name }
 import ./paper { Layer, Place, flipped, on_paper, sheet_of, survey, tenants_in, turned }
 import ./picture/camera { middle_of, project }
-import ./player { floor_order, free_names, inspect, stranded_names }
+import ./player { bolts, floor_order, free_names, inspect, stranded_names }
 import ./progress { Progress }
 import ./rules/assembly { Assembly }
 import ./rules/grid
@@ -159,8 +160,9 @@ test "a floor of a tall tower is dropped at the level that it's carried to" {
   expect_page_to_match(tab, layers)
 }
 
-// The plan has twenty outer walls, and one wherever two rooms meet, drawn from either end.
-fn expect_walls(tab: BrowserTab, layer: Layer) {
+// The plan has twenty outer walls, and one wherever two rooms meet, drawn from either end. Returns
+// how many that makes.
+fn expect_walls(tab: BrowserTab, plan: Str, layer: Layer) -> Int {
   var walls = List<(Text, Text)>()
   for y, row in layer.sheet {
     for x, square in row {
@@ -172,22 +174,43 @@ fn expect_walls(tab: BrowserTab, layer: Layer) {
     }
   }
 
-  path = tab.attribute(css(".plan .walls"), "d") else ""
+  path = tab.attribute(css("{plan} .walls"), "d") else ""
   expect path.bytes.count(byte => byte == 'M') == 20 + walls.size
   for (a, b) in walls {
     expect path.contains("M{a}L{b}") or path.contains("M{b}L{a}")
   }
 
-  expect tab.count(css("#floor-{layer.id} .face")) == 20 + walls.size
+  20 + walls.size
 }
 
 fn plan_corner(x: Int, y: Int) -> Text { "{x * 40 - 100}.0 {y * 40 - 100}.0" }
 
 fn expect_marked(tab: BrowserTab, kind: Str, places: [Place]) {
-  expect_just(tab, ".plan {kind}", places.map(place => {
+  expect_just(tab, kind, places.map(place => {
     at = "{place.cell.x * 40 - 80}.0 {place.cell.y * 40 - 80}.0"
-    ".plan {kind}[transform='translate({at})']"
+    "{kind}[transform='translate({at})']"
   }))
+}
+
+fn expect_plan(tab: BrowserTab, plan: Str, places: [Place], level: Int) {
+  here = places.filter(it => it.level == level)
+  expect tab.texts(css("{plan} text")) == tenants_in(here).map(tenant_name)
+  expect_just(
+    tab,
+    "{plan} .lit",
+    here
+      .filter(it => it.has_way_out)
+      .map(it => "{plan} .lit[d^='M{plan_corner(it.cell.x, it.cell.y)}L']"),
+  )
+  expect_marked(tab, "{plan} .mark-stair", here.filter(it => it.square.has_stair))
+  expect_marked(tab, "{plan} .mark-stair.joined", here.filter(it => it.leads_up))
+  expect_marked(tab, "{plan} .mark-opening", here.filter(it => it.square.has_opening))
+  expect_marked(tab, "{plan} .mark-opening.joined", here.filter(it => it.leads_down))
+
+  above = places.filter(it => it.level == level + 1 and it.square.has_opening)
+  below = places.filter(it => it.level == level - 1 and it.square.has_stair)
+  expect_marked(tab, "{plan} .mark-overhead", above.filter(it => not it.leads_down))
+  expect_marked(tab, "{plan} .mark-dead_end", below.filter(it => not it.leads_up))
 }
 
 test "the plan of each floor matches the paper one" {
@@ -198,26 +221,64 @@ test "the plan of each floor matches the paper one" {
   places = places_in(layers)
   for level, layer in layers {
     tab.click(role(:img, "{floor_name(layer.id)} floor"))
-    here = places.filter(it => it.level == level)
-    expect tab.texts(css(".plan text")) == tenants_in(here).map(tenant_name)
-    expect_just(
-      tab,
-      ".plan .lit",
-      here
-        .filter(it => it.has_way_out)
-        .map(it => ".plan .lit[d^='M{plan_corner(it.cell.x, it.cell.y)}L']"),
-    )
-    expect_walls(tab, layer)
-    expect_marked(tab, ".mark-stair", here.filter(it => it.square.has_stair))
-    expect_marked(tab, ".mark-stair.joined", here.filter(it => it.leads_up))
-    expect_marked(tab, ".mark-opening", here.filter(it => it.square.has_opening))
-    expect_marked(tab, ".mark-opening.joined", here.filter(it => it.leads_down))
-
-    above = places.filter(it => it.level == level + 1 and it.square.has_opening)
-    below = places.filter(it => it.level == level - 1 and it.square.has_stair)
-    expect_marked(tab, ".mark-overhead", above.filter(it => not it.leads_down))
-    expect_marked(tab, ".mark-dead_end", below.filter(it => not it.leads_up))
+    expect_plan(tab, ".plan", places, level)
+    expect tab.count(css("#floor-{layer.id} .face")) == expect_walls(tab, ".plan", layer)
   }
+}
+
+fn expect_bolts(tab: BrowserTab, model: Bundles) {
+  wanted = model.bolts().map(((upper, lower)) => "{floor_name(upper)} from {floor_name(lower)}")
+  expect bolts(tab).sorted() == wanted.sorted()
+}
+
+// This starts and ends on the board.
+fn expect_both_views_to_match(tab: BrowserTab, model: Bundles) {
+  layers = model.layers()
+  places = places_in(layers)
+  expect tab.texts(css(".board h2")) == layers.map(layer => floor_name(layer.id))
+  for level, layer in layers {
+    expect_plan(tab, "#floor-{layer.id} .plan", places, level)
+    _ = expect_walls(tab, "#floor-{layer.id} .plan", layer)
+  }
+
+  expect_bolts(tab, model)
+  tab.click("Stack")
+  expect_page_to_match(tab, layers)
+  expect_bolts(tab, model)
+  tab.click("Plans")
+}
+
+test "both views of a tall tower match the paper one, as its blocks are moved and broken up" {
+  set_time_limit(180s)
+  game = solved_tall_game()
+  tab = open_game(game)
+  var model = Bundles(game.puzzle.tower)
+  ids = model.layers().map(layer => layer.id)
+  names = ids.map(floor_name)
+  tab.click("Plans")
+  for level in [1, 4, 5, 7, 11] {
+    tab.click("Bolt {names[level]} to {names[level - 1]}")
+    expect model.toggle(ids[level])
+  }
+
+  tab.click("Turn {names[10]} clockwise")
+  tab.click("Mirror {names[4]}")
+  expect model.twist(ids[10], turned) and model.twist(ids[4], flipped)
+  tab.click("Move {names[3]} up")
+  tab.click("Move {names[11]} down")
+  expect model.carry(ids[3], 3) and model.carry(ids[11], 5)
+  expect_both_views_to_match(tab, model)
+
+  before = copy model
+  for _ in 0..2 {
+    tab.click("Hint")
+    _ = model.hint(game.puzzle.solution)
+  }
+
+  expect model.bolts().size == 3
+  expect_both_views_to_match(tab, model)
+  for _ in 0..2 { tab.click("Undo") }
+  expect_both_views_to_match(tab, before)
 }
 
 // With its top floor turned, some of its tenants can get out and some can't.
@@ -287,4 +348,6 @@ test "working by eye gives nothing away on any floor" {
   expect giveaways.all(kind => tab.count(css(kind)) > 0)
   tab.click("Solve by eye")
   expect giveaways.all(kind => tab.count(css(kind)) == 0)
+  tab.click("Plans")
+  expect giveaways.all(kind => tab.count(css(kind)) == 0) and tab.count(css(".sheet")) == height
 }
