@@ -140,7 +140,7 @@ pub fn Game.take_hint(edit self, shows_stranded: Bool) -> Size? {
     return none
   }
 
-  @rearrange(@assembly().after_pulling(hint.tower.stack[hint.level].id, hint.tower))
+  @rearrange(@assembly().after_pulling(hint.tower, hint.level))
   @hints += 1
   hint.level
 }

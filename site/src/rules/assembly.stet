@@ -28,6 +28,10 @@ pub fn all_hold(bolts: [Bolt], tower: Tower) -> Bool {
 
 pub type Assembly { pub readonly tower: Tower, pub readonly bolts: List<Bolt> }
   claim all_hold(@bolts, @tower)
+  // No move disturbs a floor that's held to the lobby.
+  claim every method {
+    every level in 0..=(old self).block_at(0).top { @tower.stack[level] == old @tower.stack[level] }
+  }
 
 pub fn Assembly.new(take tower: Tower, take bolts: List<Bolt> = []) -> Assembly {
   proved require all_hold(bolts, tower)
@@ -96,7 +100,43 @@ pub fn Assembly.twist(edit self, level: Int, change: Pose) {
   }
 
   block = @block_at(level)
-  for at in block.bottom..=block.top { @tower.twist(at, change) }
+  var next = copy @tower
+  for at in block.bottom..=block.top {
+    invariant next.plans == @tower.plans
+    invariant every other, was in @tower.stack {
+      next.stack[other]
+        == if block.bottom <= other < at {
+          Placement { ..was, pose: was.pose.then(change) }
+        } else {
+          was
+        }
+    }
+
+    next.twist(at, change)
+  }
+
+  // A bolt's two floors are both in the block, or both outside it.
+  prove every at in 1..next.height() {
+    if @is_bolted(at) { bolt_under(next, at) == bolt_under(@tower, at) }
+  } by {
+    twist_keeps_fit(@tower.stack[at].pose, @tower.stack[at - 1].pose, change)
+  }
+
+  proof bolts_still_hold(self, next)
+  @tower = next
+}
+
+proof fn bolts_still_hold(was: Assembly, next: Tower) {
+  require next.height() == was.tower.height()
+  require every at in 1..next.height() {
+    if was.is_bolted(at) { bolt_under(next, at) == bolt_under(was.tower, at) }
+  }
+
+  claim all_hold(was.bolts, next)
+}
+
+proof fn twist_keeps_fit(upper: Pose, lower: Pose, change: Pose) {
+  claim upper.then(change).then(lower.then(change).inverse()) == upper.then(lower.inverse())
 }
 
 pub type Way = up | down
@@ -110,6 +150,11 @@ pub fn Assembly.level_beyond(self, level: Int, way: Way) -> Int {
 }
 
 pub fn Assembly.can_restack(self, from: Int, past: Int) -> Bool {
+  claim result
+    == (@is_movable(from)
+      and @is_movable(past)
+      and any at in min(from, past) + 1..=max(from, past) { not @is_bolted(at) })
+
   @is_movable(from) and @is_movable(past) and not @block_at(from).has(past)
 }
 
@@ -131,18 +176,77 @@ pub fn Assembly.restack(edit self, from: Int, past: Int) {
 
   (block, other) = (@block_at(from), @block_at(past))
   if from < past {
-    @tower.swap_runs(block.bottom, block.top + 1, other.top + 1)
+    @swap_runs(block.bottom, block.top + 1, other.top + 1)
   } else {
-    @tower.swap_runs(other.bottom, block.bottom, block.top + 1)
+    @swap_runs(other.bottom, block.bottom, block.top + 1)
   }
 }
 
-// The same floors once one of them has been pulled out and put back, as `tower` shows.
-pub fn Assembly.after_pulling(self, id: Size, tower: Tower) -> Assembly {
+// The tower can be cut and joined again wherever there's no bolt.
+fn Assembly.swap_runs(edit self, low: Int, middle: Int, high: Int) {
+  require 0 < low <= middle <= high <= @tower.height()
+  proved require not @is_bolted(low) and not @is_bolted(middle) and not @is_bolted(high)
+  claim @bolts == old @bolts and @tower.plans == old @tower.plans
+  claim every level, was in old @tower.stack {
+    @tower.stack[swapped_level(level, low, middle, high)] == was
+  }
+
+  spec was = @tower
+  @tower.swap_runs(low, middle, high)
+  prove every at in 1..was.height() {
+    if at != low and at != middle and at != high {
+      bolt_under(@tower, swapped_level(at, low, middle, high)) == bolt_under(was, at)
+    }
+  }
+}
+
+// The same floors once one of them has been pulled out, and put back at this level of `tower`.
+pub fn Assembly.after_pulling(self, tower: Tower, level: Size) -> Assembly {
+  proved require tower.plans == @tower.plans and tower.is_movable(level)
+  proved require tower.apart_from(tower.stack[level].id) == @tower.apart_from(tower.stack[level].id)
+  spec pulled = tower.stack[level].id
+  spec below = tower.stack[level - 1].id
+  claim result.tower == tower
+  claim every bolt: Bolt {
+    result.bolts.has(bolt)
+      == (@bolts.has(bolt)
+        and bolt.upper != pulled
+        and bolt.lower != pulled
+        and bolt.lower != below)
+  }
+
+  id = tower.stack[level].id
+  spec from = @tower.level_of(id) else 0
+  prove @tower.stack[from].id == id
+  prove every at in 0..tower.height() {
+    if at != from {
+      tower.stack[level_after(at, from, level)] == @tower.stack[at]
+    }
+  }
+
+  // Two other floors are still directly on each other, unless it went in between them.
+  prove every at in 1..tower.height() {
+    if at != from and at - 1 != from and @tower.stack[at - 1].id != below {
+      level_after(at, from, level) == level_after(at - 1, from, level) + 1
+        and bolt_under(tower, level_after(at, from, level)) == bolt_under(@tower, at)
+        and bolt_under(@tower, at).holds_in(tower)
+    }
+  }
+
+  prove every bolt in @bolts {
+    if bolt.upper != id and bolt.lower != id { bolt.holds_in(tower) == (bolt.lower != below) }
+  }
+
   Assembly {
     tower,
     bolts: @bolts.filter(bolt => bolt.upper != id and bolt.lower != id and bolt.holds_in(tower)),
   }
+}
+
+// Where the floor at this level ends up, when another is moved.
+spec fn level_after(level: Int, from: Int, to: Int) -> Int {
+  closed_up = if level > from { level - 1 } else { level }
+  if closed_up >= to { closed_up + 1 } else { closed_up }
 }
 
 // For as long as a bolt is in, the same stairs of its lower floor connect to its upper floor.
@@ -152,4 +256,20 @@ pub proof fn same_stairs_connect(was: Tower, now: Tower, was_at: Int, now_at: In
   require bolt_under(was, was_at) == bolt_under(now, now_at)
   claim connects(was.floors(), was_at - 1, was.stack[was_at - 1].pose.apply(cell))
     == connects(now.floors(), now_at - 1, now.stack[now_at - 1].pose.apply(cell))
+
+  bolt_decides(was, was_at, cell)
+  bolt_decides(now, now_at, cell)
+}
+
+// Whether a stair connects can be read from the bolt and the two plans alone.
+proof fn bolt_decides(tower: Tower, level: Int, cell: Cell) {
+  require tower.is_movable(level)
+
+  spec bolt = bolt_under(tower, level)
+  claim connects(tower.floors(), level - 1, tower.stack[level - 1].pose.apply(cell))
+    == (tower.plans[bolt.lower].stairs.has(cell)
+      and tower.plans[bolt.upper].openings.has(bolt.fit.inverse().apply(cell)))
+
+  prove tower.stack[level].pose.apply(bolt.fit.inverse().apply(cell))
+    == tower.stack[level - 1].pose.apply(cell)
 }
