@@ -102,7 +102,6 @@ pub fn Assembly.twist(edit self, level: Int, change: Pose) {
   block = @block_at(level)
   var next = copy @tower
   for at in block.bottom..=block.top {
-    invariant next.plans == @tower.plans
     invariant every other, was in @tower.stack {
       next.stack[other]
         == if block.bottom <= other < at {
@@ -269,7 +268,4 @@ proof fn bolt_decides(tower: Tower, level: Int, cell: Cell) {
   claim connects(tower.floors(), level - 1, tower.stack[level - 1].pose.apply(cell))
     == (tower.plans[bolt.lower].stairs.has(cell)
       and tower.plans[bolt.upper].openings.has(bolt.fit.inverse().apply(cell)))
-
-  prove tower.stack[level].pose.apply(bolt.fit.inverse().apply(cell))
-    == tower.stack[level - 1].pose.apply(cell)
 }
