@@ -53,6 +53,16 @@ test "a drag carries the whole block, and nothing lands inside one" {
   expect not ground_up(tab).starts_with("Lobby Plum") and figures(tab)[1] == "3 moves"
 }
 
+test "the floor that a block is dragged by is the one that's then chosen" {
+  set_time_limit(120s)
+  floor = each("Coral", "Teal")
+  tab = open_folly()
+  tab.resize(1280, 1200)
+  for step in ["Bolt Teal to Coral", "Mirror Rose"] { tab.click(step) }
+  drag(tab, floor, onto: "Rose", share: 0.1)
+  expect figures(tab)[1] == "3 moves" and tab.texts(css(".chosen h2")) == [floor]
+}
+
 test "the lobby's block can't be dragged, or passed by a drag" {
   set_time_limit(120s)
   tab = open_folly()

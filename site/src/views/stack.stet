@@ -10,6 +10,9 @@ import ./crowd { Crowd }
 import ./floor { Floor }
 import ./trace { TracedLine }
 
+// The floor that the pointer last went down on, which may be anywhere in its block.
+var grabbed: Size? = none
+
 pub view Stack() {
   // The ids of each block's floors. The page runs downward, so both start from the top.
   live blocks = state.assembly.blocks()
@@ -20,8 +23,9 @@ pub view Stack() {
   live movable = @blocks[..@blocks.size - 1]
   live can_drag = state.can_move and @movable.size > 1
 
-  fn drop(id: Size, index: Size) {
-    if state.tower.level_of(@movable[index][0]) is some(level) { state.restack(id, level) }
+  fn drop(from: Size, to: Size) {
+    id = @movable[from].first_where(it => it == @grabbed) else @movable[from][0]
+    if state.tower.level_of(@movable[to][0]) is some(level) { state.restack(id, level) }
   }
 
   <section
@@ -37,7 +41,7 @@ pub view Stack() {
       name={ids => ids.map(floor_name).join(" and ")}
       label="Floors"
       by_handle_only={not @can_drag}
-      on.move={drop(value.id, value.to.index)}
+      on.move={drop(value.from.index, value.to.index)}
     >
       view row(ids) { <Block ids={ids}/> }
     </Sortable>
@@ -60,6 +64,7 @@ view Storey(id: Size) {
     role="presentation"
     class.chosen={id == attention.floor_id}
     on.click={attention.choose(id)}
+    on.pointerdown={@grabbed = id}
   >
     <div class="tag"><Lift id={id} level={level}/></div>
     <Picture id={id} level={level}/>
