@@ -67,3 +67,11 @@ test "How to play explains the board and the bolts, and lists the key for a bolt
   expect tab.has_text(css(".help"), "the two turn, mirror and move as one block.")
   expect tab.has_text(css(".shortcuts"), "Bolt or unbolt it")
 }
+
+test "all of How to play fits a laptop's window" {
+  tab = open_tab("/")
+  tab.resize(1280, 800)
+  tab.click("How to play")
+  (sheet, button) = (tab.bounding_box(css(".help")), tab.bounding_box("Got it"))
+  expect button.y + button.height <= sheet.y + sheet.height <= 800.0
+}
