@@ -13,8 +13,8 @@ It's written in Stet, whose pages are experimental. It has only been tried in Ch
 
 ## Playing
 
-- Turn or mirror a floor with the buttons on its right. Drag it, or use the arrows by its name, to
-  restack it. The lobby never moves. `?` lists the keys.
+- Turn or mirror a floor with its round buttons. Drag it in the stack, or use the arrows by its
+  name, to restack it. The lobby never moves. `?` lists the keys.
 - A stair that connects is green, and can be walked both ways. A red cross shows where one hits the
   ceiling. The lights are on in each room that has a way out.
 - Pick a tenant's name to see their route. The plan at the side shows the floor you last touched.
@@ -90,6 +90,11 @@ These hold for a tower of any height, whenever the call returns.
 | No two tenants have the same id, and nobody is listed twice. | rules/tower.stet, rules/residents.stet |
 | The rules are given each floor at its own level and in its own pose. Its walls, stairs, openings and tenants move together. | rules/tower.stet, rules/plan.stet |
 | A turn or a mirror goes the way it's named, however the floor lay before. No move loses or doubles a floor, or moves the lobby. | rules/grid.stet, rules/tower.stet |
+| Floors that are bolted together are directly on each other, and for as long as that bolt is in, the same stairs connect between them. | rules/assembly.stet, game.stet |
+| A turn or a mirror changes its whole block, and nothing else. A block is carried past whole blocks. None of these changes a bolt, or disturbs a floor that's held to the lobby. That up and down pass just one block is only tested. | rules/assembly.stet |
+| Bolting or unbolting changes that one bolt, and moves no floor. | rules/assembly.stet |
+| A hint takes out just the bolts of the floor that it puts right, and the one between the floors that it goes in between. The count in its message is only tested. | game.stet |
+| A new game has no bolts, and only a move or a hint changes them, so an inspection keeps them. | game.stet, progress.stet |
 | Every puzzle has an arrangement of its floors that lets everyone out. | rules/puzzle.stet |
 | However the floors are arranged, a tenant in the lobby can't get out without going up to the second floor above it. | rules/climb.stet |
 | A tenant's route never goes through a wall or a ceiling, and it ends at the door just when they have a way out. Otherwise it ends as low as they can get, and then as near the door. | rules/residents.stet |
@@ -112,10 +117,11 @@ The proofs stop at those values. They don't cover the page's handlers, or anythi
 - A save gets the same checks when it's read. So do its floors, its tenants' ids and any
   certificate, and its counts must have room to grow. A game that fails is dropped for the first
   tower, and the stars are kept. Whether its counts and stars were earned is taken on trust.
+- Each saved bolt is checked to be listed once, and to match how its two floors lie.
 - Each move is checked to keep the same floors, to leave the lobby alone, and to come before the
   pass.
-- Before each save, the tab checks that it hasn't missed another's. The compiler refuses any other
-  way to save.
+- Before each save of the game or the stars, the tab checks that it hasn't missed another's. The
+  compiler refuses any other way to save, apart from the function that keeps the choice of view.
 
 ### Only tested
 
@@ -124,6 +130,10 @@ The proofs stop at those values. They don't cover the page's handlers, or anythi
   stairs, crosses, openings, walls, lights, plans, routes' ends and the inspector's report. After
   each event in a page test, the stranded list is also compared with the search that lights the
   rooms.
+- That Stack and Plans show the same tower, by comparing both with that model, and that switching
+  changes nothing in the game. That the walk plays in the stack.
+- That blocks move as bundles of paper do, over random moves, hints and inspections, and that hints
+  then lead to a pass. That damage to the saved bolts or the choice of view costs nothing else.
 - That each button, key and drag makes its move, that Undo and Redo work, and that solving by eye
   hides who's stranded.
 - That the report waits for an open sheet, and that waiting changes nothing that's saved. What the
@@ -144,14 +154,15 @@ The proofs stop at those values. They don't cover the page's handlers, or anythi
 
 | In site/src | |
 |-|-|
-| rules/ | The grid, the tower, routes and the puzzle, with their claims |
+| rules/ | The grid, the tower, its bolts, routes and the puzzle, with their claims |
 | design/ | Proposes towers and new floors, which the rules then accept or refuse |
-| picture/ | The geometry of the exploded view |
+| picture/ | The geometry of the exploded view, and of routes |
 | game.stet, progress.stet | One game, and what's saved |
-| state.stet, attention.stet, inspection.stet | The page's vars |
-| paper.tests | The model that the tests compare the rules and the page with |
+| state.stet, attention.stet, inspection.stet, viewpoint.stet | The page's vars |
+| paper.tests, bundles.tests | The models that the tests compare the rules and the page with |
 | views/ | The markup, with a style sheet for each file |
 
 The page uses Stet's look, icons, dialog, shortcuts and tooltips, extra/sortable and extra/undo. It
 leaves out toasts, because one that gave a hint stayed up after the move or the tower that it was
-about.
+about. Stack and Plans are the look's segmented buttons and not tabs, whose arrow keys would take the
+place of those that turn a floor.
