@@ -68,6 +68,7 @@ test "a tab that missed a failed inspection catches up, and doesn't take the new
 const screens: List<List<Text>> = [
   ["Mirror Teal", "Mirror Teal", "Undo"],
   ["Solve by eye"],
+  ["Plans", "Bolt Coral to Teal"],
   ["Call the inspector"],
   ["Call the inspector", "Skip to the verdict"],
   ["Call the inspector", "Skip to the verdict", "Admire it"],
@@ -77,6 +78,7 @@ const screens: List<List<Text>> = [
 
 fn show_screen(tab: BrowserTab, steps: [Text]) {
   tab.store(:local, "progress", solved_save(1), is_heard: false)
+  tab.store(:local, "view", none, is_heard: false)
   tab.reload()
   for step in steps { tab.click(step) }
 }
