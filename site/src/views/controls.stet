@@ -8,6 +8,7 @@ import ../state
 // A floor's name, between the buttons that move it up and down.
 pub view Lift(id: Size, level: Size) {
   name = floor_name(id)
+
   if level == 0 {
     <h2>{name}</h2>
     return
@@ -76,5 +77,7 @@ pub view BoltButton(id: Size, level: Size) {
 }
 
 view Tool(label: Str, icon: icons.Drawing, ...button) {
-  <button class="icon ghost tool" aria-label={label} data-tip={label} ...><Icon name={icon}/></button>
+  <button class="icon ghost tool" aria-label={label} data-tip={label} ...>
+    <Icon name={icon}/>
+  </button>
 }

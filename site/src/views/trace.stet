@@ -1,4 +1,5 @@
-// The route of the tenant who has been picked, as a line on the tower or its plans, and as a sentence.
+// The route of the tenant who has been picked, as a line on the tower or its plans, and as a
+// sentence.
 import ../attention
 import ../names { tenant_name }
 import ../picture/camera { Point, line, middle_of }
