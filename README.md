@@ -11,6 +11,11 @@ them go. If anyone is stranded, you get one more floor.
 
 It's written in Stet, whose pages are experimental. It has only been tried in Chromium.
 
+## Open question
+
+Should a bolted floor be swapped along with its block? For now it can't be swapped at all. Moving it
+alone would break its bolt, and moving its block would shift floors that a swap has to leave alone.
+
 ## Playing
 
 - Turn or mirror a floor with its round buttons. Drag it in the stack, or use the arrows by its
@@ -48,14 +53,29 @@ It's written in Stet, whose pages are experimental. It has only been tried in Ch
 ### Stack and Plans
 
 - Two buttons switch how the tower is shown. Stack, the exploded view, is the default. Plans shows
-  every floor from above, in reading order from the lobby up, with the same buttons and keys.
+  every floor from above, in reading order from the lobby up, with the same buttons and keys,
+  and one more button for swapping.
 - Both always show the same tower, and solving by eye hides as much in one as in the other.
 - In Plans, a tenant's route is drawn on each floor that it crosses. Its flights are numbered, at
   both ends, in the order that they're walked.
+- On every plan, the side one too, a wall has its floor's color and a dark edge. The color stands
+  out from a dark room, and the edge from a lit one, by a contrast of 3 to 1 or more.
 - Switching isn't a move, and changes nothing in the game, in this tab or another. The choice
   outlasts a reload and a change of tower, and all tabs share it. A damaged choice is Stack.
 - The inspector's walk always plays in the stack. The two buttons are disabled until the report is
   closed, and then Plans comes back.
+
+### Swaps
+
+- In Plans, every floor but the lobby has a button that swaps it with the chosen floor, such as
+  "Swap Rose with Coral". There's no key for it, and the stack has no such button.
+- The two trade levels, however far apart they are. Each stays turned and mirrored as it was, and
+  the other floors stay where they are. The floor whose button was pressed is then the chosen one.
+- A swap is one move, like any other for Undo, Redo, the stars and the save.
+- On the chosen floor, and on every floor while the lobby is chosen, the button is disabled, and is
+  just called "Swap Rose".
+- It's also disabled if either floor is bolted to another, above or below. Two loose floors can be
+  swapped across any block, and a swap never changes a bolt.
 
 ### Bolts
 
