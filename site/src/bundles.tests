@@ -28,7 +28,7 @@ fn Bundles.cut_under(edit self, id: Size) {
   @all.insert(index + 1, bundle[at..])
 }
 
-// These three return whether they made a move.
+// These four return whether they made a move.
 pub fn Bundles.toggle(edit self, id: Size) -> Bool {
   if id == 0 { return false }
   index = @index_of(id)
@@ -53,6 +53,13 @@ pub fn Bundles.carry(edit self, id: Size, to: Int) -> Bool {
   index = @index_of(id)
   if index == 0 or to == index or not (0 < to < @all.size) { return false }
   @all.insert(to, @all.remove(index))
+  true
+}
+
+pub fn Bundles.swap(edit self, id: Size, other_id: Size) -> Bool {
+  (index, other) = (@index_of(id), @index_of(other_id))
+  if index == other or [index, other].any(at => at == 0 or @all[at].size > 1) { return false }
+  @all.swap(index, other)
   true
 }
 

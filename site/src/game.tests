@@ -71,6 +71,7 @@ type Play =
   | twist(Floor, is_mirror: Bool)
   | shift(Floor, Way)
   | drag(Floor, Floor)
+  | swap(Floor, Floor)
   | hint
   | inspect
 
@@ -100,6 +101,11 @@ fn play(edit game: Game, edit model: Bundles, step: Play) {
       moved = model.carry(ids[from], model.index_of(ids[past]))
       expect next.can_restack(from, past) == moved
       if moved { next.restack(from, past) }
+    }
+    :swap(first, second) => {
+      moved = model.swap(ids[first], ids[second])
+      expect next.can_swap(first, second) == moved
+      if moved { next.swap(first, second) }
     }
     :hint => {
       if game.take_hint(true) is some(level) { expect level == model.hint(game.puzzle.solution) }

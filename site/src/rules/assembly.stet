@@ -199,6 +199,35 @@ fn Assembly.swap_runs(edit self, low: Int, middle: Int, high: Int) {
   }
 }
 
+// Whether there's a floor at this level that can move without taking another along.
+fn Assembly.is_loose(self, level: Int) -> Bool {
+  @tower.is_movable(level) and not @is_bolted(level) and not @is_bolted(level + 1)
+}
+
+// A swap moves just two floors, so it would break any bolt that either of them has.
+pub fn Assembly.can_swap(self, first: Int, second: Int) -> Bool {
+  claim result
+    == (first != second and every level in [first, second] {
+      0 < level < @tower.height() and every bolt in @bolts {
+        bolt.upper != @tower.stack[level].id and bolt.lower != @tower.stack[level].id
+      }
+    })
+
+  first != second and @is_loose(first) and @is_loose(second)
+}
+
+pub fn Assembly.swap(edit self, first: Int, second: Int) {
+  require @can_swap(first, second)
+  spec was = old @tower.stack
+  claim @bolts == old @bolts and @tower.plans == old @tower.plans
+  claim @tower.stack[first] == was[second] and @tower.stack[second] == was[first]
+  claim every level, placed in was {
+    level == first or level == second or @tower.stack[level] == placed
+  }
+
+  @tower.swap(first, second)
+}
+
 // The same floors once one of them has been pulled out, and put back at this level of `tower`.
 pub fn Assembly.after_pulling(self, tower: Tower, level: Size) -> Assembly {
   proved require tower.plans == @tower.plans and tower.is_movable(level)

@@ -45,3 +45,32 @@ test "the lobby's block can't be moved or passed, and no block can pass itself" 
   expect [-1, 0, 1, 2, 3, 4, 5, 6].filter(past => assembly.can_restack(4, past)) == [3]
   expect assembly.level_beyond(4, :up) == 6 and assembly.level_beyond(5, :down) == 3
 }
+
+test "two loose floors trade levels across a block, and each lies as it did" {
+  (first, second) = each((1, 5), (5, 1))
+  var assembly = bolted([3])
+  assembly.twist(1, grid.clockwise)
+  assembly.twist(5, grid.mirrored)
+  before = copy assembly
+  assembly.swap(first, second)
+  expect order(assembly) == [0, 5, 2, 3, 4, 1] and assembly.bolts == before.bolts
+  expect assembly.tower.stack[1].pose == grid.mirrored
+  expect assembly.tower.stack[5].pose == grid.clockwise
+  assembly.swap(first, second)
+  expect assembly == before
+}
+
+test "no floor is swapped with itself, the lobby or a floor that has a bolt" {
+  (bolts, level, partners) = each(
+    (List<Int>(), 2, [1, 3, 4, 5][..]),
+    ([], 0, []),
+    ([1, 4], 2, [5]),
+    ([1, 4], 1, []),
+    ([1, 4], 3, []),
+    ([1, 4], 4, []),
+  )
+  assembly = bolted(bolts)
+  levels = [-1, 0, 1, 2, 3, 4, 5, 6]
+  expect levels.filter(other => assembly.can_swap(level, other)) == partners
+  expect levels.filter(other => assembly.can_swap(other, level)) == partners
+}

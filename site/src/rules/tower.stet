@@ -97,6 +97,19 @@ pub fn Tower.restack(edit self, from: Int, to: Int) {
   @stack.insert(to, @stack.remove(from))
 }
 
+// Two floors trade levels, and each keeps its pose.
+pub fn Tower.swap(edit self, first: Int, second: Int) {
+  require @is_movable(first) and @is_movable(second)
+  claim @plans == old @plans
+  claim @stack[first] == old @stack[second] and @stack[second] == old @stack[first]
+  claim every level, was in old @stack { level == first or level == second or @stack[level] == was }
+
+  // No floor is turned, mirrored, lost or doubled.
+  claim is_permutation(@stack, old @stack)
+
+  @stack.swap(first, second)
+}
+
 // The floors in `low..middle` change places with those in `middle..high`.
 pub fn Tower.swap_runs(edit self, low: Int, middle: Int, high: Int) {
   require 0 < low <= middle <= high <= @stack.size
