@@ -21,6 +21,9 @@ import ./rules/assembly { Assembly }
 // From the top down, as they're shown.
 pub fn floor_order(tab: BrowserTab) -> List<Text> { tab.texts(css(".storey h2")) }
 
+// The names on the board, which there are none of in the stack.
+pub fn plans(tab: BrowserTab) -> Text { tab.texts(css(".board h2")).join(" ") }
+
 // The bolts that are in, by their buttons and in the page's order, as "Teal from Coral".
 pub fn bolts(tab: BrowserTab) -> List<Text> {
   labels = tab.screen().split_text("[Unbolt ").list()[1..].map(rest => Text(rest.cut(']').0))

@@ -118,6 +118,15 @@ pub fn shift(id: Size, way: Way) {
   if movable_level(id) is some(level) { restack(id, @assembly.level_beyond(level, way)) }
 }
 
+// A floor trades levels with the one at this level.
+pub fn swap(id: Size, other: Int) {
+  level = movable_level(id) else return
+  if not @assembly.can_swap(level, other) { return }
+  var next = copy @assembly
+  next.swap(level, other)
+  play(next, id)
+}
+
 // Bolts a floor to the one below, or unbolts it.
 pub fn toggle_bolt(id: Size) {
   level = @tower.level_of(id) else return

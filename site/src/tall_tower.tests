@@ -281,6 +281,24 @@ test "both views of a tall tower match the paper one, as its blocks are moved an
   expect_both_views_to_match(tab, before)
 }
 
+test "both views of a tall tower match the paper one after swaps, near and far" {
+  set_time_limit(180s)
+  game = solved_tall_game()
+  tab = open_game(game)
+  var model = Bundles(game.puzzle.tower)
+  ids = model.layers().map(layer => layer.id)
+  names = ids.map(floor_name)
+  for step in ["Plans", "Bolt {names[5]} to {names[4]}"] { tab.click(step) }
+  expect model.toggle(ids[5])
+  tab.click(role(:img, "{names[1]} floor"))
+  for (pressed, chosen) in [(11, 1), (2, 11), (6, 2)] {
+    tab.click("Swap {names[pressed]} with {names[chosen]}")
+    expect model.swap(ids[pressed], ids[chosen])
+  }
+
+  expect_both_views_to_match(tab, model)
+}
+
 // With its top floor turned, some of its tenants can get out and some can't.
 fn nearly_solved_game() -> Game {
   var game = solved_tall_game()

@@ -1,9 +1,13 @@
 /* There are at least two sheets to a row. On a laptop there are three, and three rows fit. */
 .board { display: grid; grid-template-columns: repeat(auto-fill, minmax(min(11.5rem, 50%), 1fr)); gap: 0.4rem 0; padding-block: 0.5rem; --name-size: 13.5px }
 
-.sheet { position: relative; display: grid; grid-template-rows: 2rem auto 2rem; justify-items: center; gap: 1px; padding: 0.2rem 0.35rem 0.3rem }
+.sheet { position: relative; display: grid; grid-template: 2rem auto 2rem / minmax(0, 1fr); justify-items: center; gap: 1px; padding: 0.2rem 0.35rem 0.3rem }
 .tag, .twists { display: flex; align-items: center; justify-content: center; gap: 0.25rem; width: 100% }
 .sheet :global(.tool) { flex: none; width: 2rem; min-width: 0; height: 2rem; min-height: 0 }
+
+/* On a narrow sheet, the five buttons under the plan shrink to fit, and stay round. */
+.twists { gap: 2px }
+.sheet .twists :global(.tool) { flex-shrink: 1; height: auto; padding: 0; aspect-ratio: 1 }
 .sheet :global(.bolt) { margin-right: auto }
 .sheet :global(.plan) { width: 100% }
 

@@ -3,7 +3,7 @@ import ../attention
 import ../names { floor_name, floor_paint }
 import ../state
 import ./blueprint { FloorPlan }
-import ./controls { BoltButton, Lift, Twists }
+import ./controls { BoltButton, Lift, SwapButton, Twists }
 import ./trace { TracedLegs }
 
 pub view Board() {
@@ -31,6 +31,7 @@ view Sheet(id: Size) {
     <div class="twists">
       if level > 0 {
         <BoltButton id={id} level={level}/>
+        <SwapButton id={id} level={level}/>
         <Twists id={id} level={level}/>
       }
     </div>

@@ -1,12 +1,9 @@
 import test_tabs { BrowserTab, css, open_blank_tab, open_tab, role, wait }
 import ../player {
-  bolts, choose_folly, figures, floor_order, inspect, solve_gatehouse, stranded_names,
+  bolts, choose_folly, figures, floor_order, inspect, plans, solve_gatehouse, stranded_names,
 }
 
 with test_tabs
-
-// The names on the board, which there are none of in the stack.
-fn plans(tab: BrowserTab) -> Text { tab.texts(css(".board h2")).join(" ") }
 
 fn pressed(tab: BrowserTab) -> List<Text> { tab.texts(css(".viewpoints [aria-pressed='true']")) }
 
@@ -29,7 +26,7 @@ fn expect_all_in_view(tab: BrowserTab, floors: Int) {
   wait(500ms)
   expect_rows_of(tab, 3)
   boxes = tab.bounding_boxes(css(".sheet :is(.plan, h2, button)"))
-  expect boxes.size == 2 * floors + 6 * (floors - 1)
+  expect boxes.size == 2 * floors + 7 * (floors - 1)
   expect boxes.all(box => box.y >= 0.0 and box.y + box.height <= 800.0)
   expect tab.bounding_box(css("html")).height <= 800.0
   expect tab.bounding_boxes(css(".sheet .plan")).all(box => box.width >= 175.0)
@@ -68,6 +65,7 @@ test "a phone has two plans to a row, and a block doesn't widen either view" {
     wait(1s)
     expect_rows_of(tab, 2)
     buttons = tab.bounding_boxes(css(".sheet button"))
+    expect buttons.size == 7 * 7 and buttons.all(box => box.width >= 24.0 and box.height >= 24.0)
     expect buttons.all(box => box.x >= 0.0 and box.x + box.width <= F64(width))
     expect buttons.all(box => buttons.count(other => other.overlaps(box)) == 1)
     tab.click("Stack")

@@ -1,5 +1,6 @@
 // A floor's name and its buttons.
 import icons { Icon }
+import ../attention
 import ../names { floor_name }
 import ../rules/assembly { Way }
 import ../rules/grid
@@ -73,6 +74,19 @@ pub view BoltButton(id: Size, level: Size) {
       // In the stack, the floor has joined another row, where its button is drawn anew.
       Window.focus("bolt-{id}")
     }
+  />
+}
+
+// Swaps a floor with the chosen one.
+pub view SwapButton(id: Size, level: Size) {
+  (name, chosen) = (floor_name(id), floor_name(attention.floor_id))
+  has_partner = attention.level != level and attention.level > 0
+
+  <Tool
+    label={if has_partner { "Swap {name} with {chosen}" } else { "Swap {name}" }}
+    icon={icons.arrow_left_right}
+    disabled={not state.can_move or not state.assembly.can_swap(level, attention.level)}
+    on.click={state.swap(id, attention.level)}
   />
 }
 

@@ -76,6 +76,9 @@ pub view Help() {
         "Stack and Plans are two views of the same tower, and switching isn't a move. Plans shows every floor from above, in reading order from the lobby up, with the same buttons and keys."
       </li>
       <li>
+        "In Plans, the button with two arrows swaps its floor with the chosen one, as one move, and its floor is then the chosen one. Neither is turned or mirrored. A bolted floor can't be swapped."
+      </li>
+      <li>
         "Bolt a floor to the one below, and the two turn, mirror and move as one block. A block that includes the lobby is fixed. A hint takes out any bolts that are in its way, and says so."
       </li>
       <li>

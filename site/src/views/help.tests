@@ -68,6 +68,13 @@ test "How to play explains the board and the bolts, and lists the key for a bolt
   expect tab.has_text(css(".shortcuts"), "Bolt or unbolt it")
 }
 
+test "How to play explains the swap" {
+  tab = open_tab("/")
+  tab.click("How to play")
+  expect tab.has_text(css(".help"), "swaps its floor with the chosen one")
+  expect tab.has_text(css(".help"), "A bolted floor can't be swapped.")
+}
+
 test "all of How to play fits a laptop's window" {
   tab = open_tab("/")
   tab.resize(1280, 800)
