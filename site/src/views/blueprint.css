@@ -5,8 +5,11 @@ figcaption strong { font: 600 1.05rem var(--font-heading); color: var(--paint) }
 
 .cell { fill: #2b3160; stroke: #ffffff14 }
 .cell.lit { fill: #fbe3ae; stroke: #b9843a38 }
+
+/* A wall's paint stands out from a dark room, and its edge from a lit one. */
+.wall-edges { stroke: #15122e; stroke-width: 8; stroke-linecap: round }
 .walls { stroke: var(--paint); stroke-width: 4; stroke-linecap: round }
-.door { stroke: var(--joined); stroke-width: 7 }
+.door { stroke: var(--joined); stroke-width: 8 }
 text { font-size: var(--name-size, 11px); font-weight: 700; text-anchor: middle; fill: white; stroke: #15122e; stroke-width: 3; stroke-linejoin: round; paint-order: stroke }
 
 .wheel { fill: #dfe2f5; stroke: #2b3160 }

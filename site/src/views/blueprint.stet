@@ -52,7 +52,7 @@ pub view FloorPlan(level: Size, children: view() = view() {}, ...svg) {
 }
 
 view Outline(level: Size) {
-  plan = state.floors[level]
+  walls = walls_of(state.floors[level]).map(wall => line([flat(wall.from), flat(wall.to)])).join("")
 
   for cell in all_cells key cell.index() {
     <path
@@ -61,10 +61,8 @@ view Outline(level: Size) {
       d={polygon(corners_of(cell).map(flat))}
     />
   }
-  <path
-    class="walls"
-    d={walls_of(plan).map(wall => line([flat(wall.from), flat(wall.to)])).join("")}
-  />
+  <path class="wall-edges" d={walls}/>
+  <path class="walls" d={walls}/>
   if level == door.level {
     step = middle_of(door.cell)
     <path class="door" d={line([flat(step.plus(-0.4, 0.5)), flat(step.plus(0.4, 0.5))])}/>

@@ -1,3 +1,4 @@
+import codec
 import test_tabs { BrowserTab, css, open_tab, role, wait }
 import ../player { floor_order, inspect, solve_gatehouse }
 
@@ -46,6 +47,65 @@ test "the plan has the floor's walls and tenants where they are" {
   walls = tab.attribute(css(".plan .walls"), "d") else ""
   expect walls.bytes.count(byte => byte == 'M') == 20 + 3 + 4
   expect walls.contains("M-20.0 -60.0L20.0 -60.0M20.0 -60.0L20.0 -20.0")
+}
+
+// A test can't read an SVG's pixels, so the colors and widths come from the style sheets.
+const plan_styles: [u8] = embed "blueprint.css"
+const page_styles: [u8] = embed "../../style.css"
+
+fn style_of(styles: [u8], selector: Str, property: Str) -> Text {
+  (_, some(rest)) = styles.utf8_lossy().cut_text("\n{selector} \{") else panic("no such rule")
+  (_, some(value)) = rest.cut('}').0.cut_text(" {property}: ") else panic("no such property")
+  value.cut(';').0.trim()
+}
+
+// These two are as WCAG defines them, for a color such as "#fbe3ae".
+fn luminance(color: Str) -> F64 {
+  some([red, green, blue]) = codec.from_hex(color[1..]) else panic("not an opaque color")
+  0.2126 * linear(red) + 0.7152 * linear(green) + 0.0722 * linear(blue)
+}
+
+fn contrast(color: Str, other: Str) -> F64 {
+  (a, b) = (luminance(color) + 0.05, luminance(other) + 0.05)
+  max(a, b) / min(a, b)
+}
+
+fn linear(channel: u8) -> F64 {
+  share = F64(channel) / 255.0
+  if share <= 0.04045 { share / 12.92 } else { ((share + 0.055) / 1.055).pow(2.4) }
+}
+
+expect contrast("#000000", "#ffffff").to_fixed(1) == "21.0"
+expect contrast("#c9b99c", "#fbe3ae").to_fixed(1) == "1.5"
+
+test "a wall of any paint stands out from a dark room, and its edge from a lit one" {
+  paint = style_of(page_styles, ".paint-{floor_paint(Size(each(0..=10)))}", "--paint")
+  expect style_of(plan_styles, ".walls", "stroke") == "var(--paint)"
+  expect contrast(paint, style_of(plan_styles, ".cell", "fill")) >= 3.0
+  edge = style_of(plan_styles, ".wall-edges", "stroke")
+  expect contrast(edge, style_of(plan_styles, ".cell.lit", "fill")) >= 3.0
+
+  // That leaves more than a pixel of edge on each side, even on the smallest plan.
+  expect style_of(plan_styles, ".walls", "stroke-width") == "4"
+  expect style_of(plan_styles, ".wall-edges", "stroke-width") == "8"
+}
+
+test "every wall has its edge, on the board and the side plan, whether rooms are lit or dark" {
+  tab = open_tab("/")
+  tab.click("Plans")
+  solve_gatehouse(tab)
+  tab.click(role(:img, "Lobby floor"))
+  for lit_cells in [25, 0] {
+    for plan in ["#floor-0", "#floor-1", "#floor-2", ".blueprint"] {
+      expect tab.count(css("{plan} .cell.lit")) == lit_cells
+
+      // The edge is drawn over the rooms, and under the paint.
+      edges = tab.attribute(css("{plan} .cell + .wall-edges"), "d")
+      expect edges is not none and edges == tab.attribute(css("{plan} .wall-edges + .walls"), "d")
+    }
+
+    tab.click("Solve by eye")
+  }
 }
 
 test "a tower that has passed shows the plan of whichever floor is clicked, and can't be dragged" {
