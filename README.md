@@ -19,7 +19,8 @@ alone would break its bolt, and moving its block would shift floors that a swap 
 ## Playing
 
 - Turn or mirror a floor with its round buttons. Drag it in the stack, or use the arrows by its
-  name, to restack it. The lobby never moves. `?` lists the keys.
+  name, to restack it. In Plans, it can also be swapped with the chosen floor. The lobby never
+  moves. `?` lists the keys.
 - A stair that connects is green, and can be walked both ways. A red cross shows where one hits the
   ceiling. The lights are on in each room that has a way out.
 - Pick a tenant's name to see their route. The plan at the side shows the floor you last touched.
@@ -112,6 +113,7 @@ These hold for a tower of any height, whenever the call returns.
 | A turn or a mirror goes the way it's named, however the floor lay before. No move loses or doubles a floor, or moves the lobby. | rules/grid.stet, rules/tower.stet |
 | Floors that are bolted together are directly on each other, and for as long as that bolt is in, the same stairs connect between them. | rules/assembly.stet, game.stet |
 | A turn or a mirror changes its whole block, and nothing else. A block is carried past whole blocks. None of these changes a bolt, or disturbs a floor that's held to the lobby. That up and down pass just one block is only tested. | rules/assembly.stet |
+| A swap trades the levels of two floors, and changes nothing else, so it never turns, mirrors, loses or doubles one. It's allowed just when they're two different floors, and neither is the lobby or has a bolt. That the button picks the right two is only tested. | rules/assembly.stet, rules/tower.stet |
 | Bolting or unbolting changes that one bolt, and moves no floor. | rules/assembly.stet |
 | A hint takes out just the bolts of the floor that it puts right, and the one between the floors that it goes in between. The count in its message is only tested. | game.stet |
 | A new game has no bolts, and only a move or a hint changes them, so an inspection keeps them. | game.stet, progress.stet |
@@ -152,8 +154,12 @@ The proofs stop at those values. They don't cover the page's handlers, or anythi
   rooms.
 - That Stack and Plans show the same tower, by comparing both with that model, and that switching
   changes nothing in the game. That the walk plays in the stack.
-- That blocks move as bundles of paper do, over random moves, hints and inspections, and that hints
-  then lead to a pass. That damage to the saved bolts or the choice of view costs nothing else.
+- That blocks move as bundles of paper do, over random moves, swaps, hints and inspections, and that
+  hints then lead to a pass. That damage to the saved bolts or the choice of view costs nothing else.
+- That Undo after a swap gives back exactly the tower before it, and that a swap's button is named
+  and disabled as it should be.
+- That walls stand out by 3 to 1. That's worked out from the style sheets' colors, for every floor's
+  color, and not from the screen.
 - That each button, key and drag makes its move, that Undo and Redo work, and that solving by eye
   hides who's stranded.
 - That the report waits for an open sheet, and that waiting changes nothing that's saved. What the
