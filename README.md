@@ -102,34 +102,34 @@ alone would break its bolt, and moving its block would shift floors that a swap 
 
 ### Proved
 
-These hold for a tower of any height, whenever the call returns.
+These hold for a tower of any height, and are about the answers that the game works out. Only the
+search for routes is also proved to finish. That the page asks for the right move, shows the answer
+and saves it is only tested, as is the wording of its messages.
 
 | Rule | Where, in site/src |
 |-|-|
 | A stair connects just when there's an opening in the same cell of the next floor. | rules/routes.stet |
 | The stranded list holds precisely the tenants who have no route out, and the search for routes always ends. | rules/residents.stet, rules/routes.stet |
 | No two tenants have the same id, and nobody is listed twice. | rules/tower.stet, rules/residents.stet |
-| The rules are given each floor at its own level and in its own pose. Its walls, stairs, openings and tenants move together. | rules/tower.stet, rules/plan.stet |
+| Routes are worked out from each floor as it now lies. Its walls, stairs, openings and tenants move together. | rules/tower.stet, rules/plan.stet |
 | A turn or a mirror goes the way it's named, however the floor lay before. No move loses or doubles a floor, or moves the lobby. | rules/grid.stet, rules/tower.stet |
 | Floors that are bolted together are directly on each other, and for as long as that bolt is in, the same stairs connect between them. | rules/assembly.stet, game.stet |
-| A turn or a mirror changes its whole block, and nothing else. A block is carried past whole blocks. None of these changes a bolt, or disturbs a floor that's held to the lobby. That up and down pass just one block is only tested. | rules/assembly.stet |
-| A swap trades the levels of two floors, and changes nothing else, so it never turns, mirrors, loses or doubles one. It's allowed just when they're two different floors, and neither is the lobby or has a bolt. That the button picks the right two is only tested. | rules/assembly.stet, rules/tower.stet |
+| A turn or a mirror changes its whole block, and nothing else. A block that's moved never lands inside another. None of these changes a bolt, or disturbs the lobby's block. That up and down pass just one block is only tested. | rules/assembly.stet |
+| A swap trades the levels of two floors, and changes nothing else, so it never turns, mirrors, loses or doubles one. In play, any two floors can be swapped, unless one of them is the lobby or has a bolt. | rules/assembly.stet, rules/tower.stet |
 | Bolting or unbolting changes that one bolt, and moves no floor. | rules/assembly.stet |
-| A hint takes out just the bolts of the floor that it puts right, and the one between the floors that it goes in between. The count in its message is only tested. | game.stet |
+| A hint takes out the bolts of the floor that it puts right. If that floor goes between two that are bolted together, their bolt goes too. No other does. | game.stet |
 | A new game has no bolts, and only a move or a hint changes them, so an inspection keeps them. | game.stet, progress.stet |
 | Every puzzle has an arrangement of its floors that lets everyone out. | rules/puzzle.stet |
-| However the floors are arranged, a tenant in the lobby can't get out without going up to the second floor above it. | rules/climb.stet |
+| However the floors are arranged, the lobby's first tenant can't get out without climbing at least two flights. | rules/climb.stet |
 | A tenant's route never goes through a wall or a ceiling, and it ends at the door just when they have a way out. Otherwise it ends as low as they can get, and then as near the door. | rules/residents.stet |
-| An inspection has every tenant in its procession, and counts as out just those who have a route. That they walk along it is only tested. | picture/procession.stet |
+| Every tenant sets off in an inspection, and just those who have a route count as out. That they walk along it is only tested. | picture/procession.stet |
 | An inspection passes just when everyone has a route out. A failure adds exactly one floor, on top, and leaves the others as they were. | game.stet, design/extension.stet, rules/attic.stet |
 | A game never loses a floor, and doesn't change once it has passed. | game.stet |
-| After a hint, more floors agree with the solution, counting up from the ground. It moves one floor, and the others keep their order and their poses. | rules/puzzle.stet, game.stet |
-| Until the pass, a hint costs "Took no hints" just when it moves a floor, or answers while the stranded list is hidden. An answer that moves no floor changes nothing else in the game. That the page tells it whether the list is hidden is only tested. | game.stet |
-| A game starts with three stars. A failure, such a hint, and showing the stranded list between the first move and the pass each cost their own. Nothing else costs one, and none comes back. | game.stet, progress.stet |
-| A pass raises its own tower's record, if it's better, and changes no other. Once it's been read, no record is ever lowered or dropped. | progress.stet |
-| No entry of more than three stars is read from a save, and a tower has the stars of its best entry. That the sound ones are all read is only tested. | progress.stet |
-
-The proofs stop at those values. They don't cover the page's handlers, or anything that it draws.
+| While anyone is stranded, a hint moves one floor, and the others keep their order and the way they lie. More floors then match the game's own solution, counting up from the ground. A random or grown tower may have other solutions, and a hint can lead away from one that you were near. | rules/puzzle.stet, game.stet |
+| Before the pass, a hint costs "Took no hints" just when it moves a floor, or the stranded list is hidden. One that moves no floor changes nothing else in the game. | game.stet |
+| A game starts with three stars. One is lost by failing an inspection, one by such a hint, and one by having Solve by eye off between the first move and the pass. Nothing else costs one, not even seeing who's stranded during the inspector's visit. None comes back. | game.stet, progress.stet |
+| A tower keeps the stars of its best pass. Playing never lowers them, and a pass changes no other tower's. | progress.stet |
+| A save can't give a tower more than three stars. If it lists a tower twice, the better entry counts. That every sound entry is read is only tested. | progress.stet |
 
 ### Checked as it runs
 
