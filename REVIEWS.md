@@ -1,5 +1,52 @@
 # Reviews
 
+## 2027-01-09, at 6c4eb1c, a second look at the same code
+
+**No bug found.** The six points of the review below still stand.
+
+### What was tried
+
+All of it was on the built site in Chromium, by mouse, keys and emulated touch. No other browser, real
+phone or screen reader was tried.
+
+- 150 random towers, with 321 failed inspections, against a model written for this review. Each report
+  and each crowd had just the right tenants stranded, each grown tower had a solution, and hints then
+  led to a pass.
+- 816 routes, read back from Plans. Each was a shortest legal walk, ended where README.md says, and
+  had the right flight numbers and sentence.
+- 50 saves made by builds of 5e08bd6 and c4798e4, with up to four added floors. Each kept its game and
+  stars, and all but the two that had passed already were played on to a pass.
+- Drags of floors and blocks onto the lobby and to the window's edges, a canceled touch, a swipe, and
+  a tap on a handle and then on a button. Undo then led back to the start.
+- 350 keys, many in the middle of a floor's turn. After each burst, the stack was drawn just as a
+  reload draws it. At eleven window sizes, with bolts in, every green stair ended on its opening.
+- Storage that's denied or cleared, Back to a page whose game had changed, a closed and a killed
+  browser, Escape through stacked dialogs, keys behind a dialog, Caps Lock and forced colors.
+
+### For the owner to decide
+
+1. **Enter pressed twice on a failed report adds a second floor.** At the Gatehouse, click Call the
+   inspector, and at the report press Enter twice, 150 ms apart. The first is Back to work, which
+   returns the focus to Call the inspector, and the second calls again. The tower has five floors,
+   for good. A held Enter and a double click are both guarded against. Should this be?
+2. **A red cross can lie on a stair that connects.** Choose Barley Twist, and press Plans. One of
+   Plum's stairs is green and crossed out. The cross is for Teal's blocked stair in the same cell, as
+   the legend says, but it reads as if Plum's were blocked.
+3. **A slow double tap can give up a game.** At 390 by 800, Give up appears just where Barley Twist
+   was in All towers. A second tap there 0.4 seconds later gave up the game under way, and one at
+   0.35 seconds or less didn't. A double click with a mouse never did.
+4. **In the stack, a click that slips is lost.** Press Mirror Coral, move the mouse 5 pixels, and let
+   go while still on the button. Nothing happens. In Plans, the floor is mirrored.
+5. **The stack's buttons overlap on the narrowest phones.** At 320 wide, the handle of a two-floor
+   block covers about 15 of the 37 pixels of the arrows above and below it. At 280, the middle of
+   one floor's Mirror is under the next floor's Turn. From 390 up, none is in another's way.
+6. **A screen reader isn't told where the stairs, openings or walls are.** In Plans, the accessibility
+   tree has each plan only as a picture named "Coral floor" or the like. That leaves the stranded list
+   and hints to play by.
+7. **A browser that's killed loses its last few seconds.** Killed a second after a pass, it came back
+   without the game or its star. Killed after ten seconds, or closed normally, it kept both. README.md
+   doesn't mention this.
+
 ## 2027-01-09, at a0fcac0, after swaps and the walls' edges
 
 **No bug found.**
