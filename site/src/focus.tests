@@ -1,6 +1,8 @@
 // These check where a stray Enter or Space lands, once a report has closed or a tower has started.
 import test_tabs { BrowserTab, css, open_tab, wait }
-import ./player { figures, inspect, solve_gatehouse }
+import ./game { Game }
+import ./player { figures, inspect, save_of, solve_gatehouse, solved_save }
+import ./rules/assembly { Assembly }
 
 with test_tabs
 
@@ -49,4 +51,115 @@ test "Enter twice on Next tower only opens it" {
   expect tab.texts(css(".desk h2")) == ["Pepper Mill"] and tab.is_visible("Call the inspector")
   tab.reload()
   expect figures(tab) == ["3 floors", "0 moves"]
+}
+
+type Step =
+  | click(Text)
+  | focus(Text)
+  | press(Text)
+  | click_outside
+  | let_them_walk
+  | start_elsewhere(is_heard: Bool)
+
+fn take_step(tab: BrowserTab, step: Step) {
+  match step {
+    :click(target) => tab.click(target)
+    :focus(target) => tab.focus(target)
+    :press(key) => tab.press(key)
+    :click_outside => {
+      tab.point_at(css(".report"), 0.5, 0.5)
+      tab.pointer_down()
+      tab.pointer_up()
+    }
+    :let_them_walk => wait(1m)
+    :start_elsewhere(is_heard) => tab.store(:local, "progress", save_of(Game(3)), is_heard)
+  }
+}
+
+const call = Step.click("Call the inspector")
+const skip = Step.click("Skip to the verdict")
+const failed: List<Step> = [:click("Mirror Teal"), call, skip]
+const passed: List<Step> = [call, skip, :click("Admire it")]
+
+// Each starts from a solved tower, and ends as a failed report closes or a tower starts.
+const ways: List<List<Step>> = [
+  failed + [:click("Back to work")],
+  failed + [:press("enter")],
+  failed + [:press("space")],
+  failed + [:press("escape")],
+  failed + [:click_outside],
+  failed + [:start_elsewhere(true)],
+  [Step.click("Plans")] + failed + [:press("enter")],
+  [:click("Mirror Teal"), call, :click("Solve by eye"), :let_them_walk, :press("space")],
+  [:click("Mirror Teal"), call, :press("?"), :let_them_walk, :press("escape"), :press("enter")],
+  [call, skip, :click("Next tower")],
+  [call, skip, :press("space")],
+  passed + [:click("Next tower")],
+  passed + [:press("space")],
+  passed + [:start_elsewhere(true)],
+  passed + [:start_elsewhere(false), :press("enter")],
+  passed + [:press("?"), :start_elsewhere(true), :press("escape")],
+  passed + [:click("All towers"), :click("4 floors")],
+  [:click("All towers"), :click("The Bobbin"), :click("Give up")],
+  [:click("All towers"), :click("The Bobbin"), :focus("Give up"), :press("enter")],
+  [:focus("Hint"), :start_elsewhere(true)],
+]
+
+fn after_steps(save: Str, steps: [Step]) -> BrowserTab {
+  tab = open_tab("/")
+  tab.set_frame_rate(4)
+  tab.store(:local, "progress", save, is_heard: false)
+  tab.reload()
+  for step in steps { take_step(tab, step) }
+  tab
+}
+
+fn expect_no_stray_key_to_count(tab: BrowserTab) {
+  before = tab.stored(:local, "progress")
+  for key in ["enter", "space", "enter"] {
+    tab.press(key)
+    expect tab.stored(:local, "progress") == before and tab.count(css("dialog")) == 0
+    expect tab.is_visible("Call the inspector")
+    wait(1s)
+  }
+}
+
+test "however a failed report closes or a tower starts, Enter and Space wait for the focus to move" {
+  set_time_limit(180s)
+  tab = after_steps(solved_save(1), ways[each(0..ways.size)])
+  expect_no_stray_key_to_count(tab)
+  tab.press("m")
+  expect tab.is_enabled("Undo")
+  expect_no_stray_key_to_count(tab)
+  tab_to(tab, "Call the inspector")
+  tab.press("space")
+  expect tab.is_visible("Skip to the verdict")
+}
+
+test "the same holds in the street that opens after a tower with no next one" {
+  var game = Game.surprise(4, 1)
+  game.rearrange(Assembly(game.puzzle.solution))
+  steps = passed + [:press("enter"), :focus("The Bobbin"), :press("enter")]
+  expect_no_stray_key_to_count(after_steps(save_of(game), steps))
+}
+
+test "it holds every time, and a click calls the inspector at once" {
+  tab = after_steps(save_of(Game(0)), [])
+  for floors in 4..=6 {
+    for step in [call, skip, :press("enter")] { take_step(tab, step) }
+    expect_no_stray_key_to_count(tab)
+    expect figures(tab)[0] == "{floors} floors"
+  }
+}
+
+test "a key that closes How to play twice doesn't call the inspector" {
+  key = each("enter", "space")
+  steps: List<Step> = [:focus("Call the inspector"), :press("?"), :focus("Got it"), :press(key)]
+  expect_no_stray_key_to_count(after_steps(solved_save(1), steps))
+}
+
+test "otherwise a sheet gives the focus back to where it was" {
+  (steps, control) = each((List<Step>(), "Mirror Teal"), (passed, "Next tower"))
+  tab = after_steps(solved_save(1), steps + [:focus(control), :press("?"), :press("escape")])
+  expect tab.is_focused(control)
 }

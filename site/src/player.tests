@@ -53,6 +53,12 @@ pub fn choose_folly(tab: BrowserTab) {
   tab.click("Escher's Folly")
 }
 
+pub fn save_of(game: Game) -> Text {
+  var kept = Progress()
+  kept.take_note(game)
+  json.encode(kept)
+}
+
 // The Gatehouse, solved by eye in this many moves.
 pub fn solved_save(moves: Int) -> Text {
   var kept = Progress(), solved = Game(0)
