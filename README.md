@@ -36,6 +36,11 @@ alone would break its bolt, and moving its block would shift floors that a swap 
   closed, and the verdict and any new floor stand however long that takes. If a tower is started
   meanwhile, there's no report. Once the walk is over, the main button and its note read as they
   will after the report.
+- A key that's pressed twice by mistake never calls the inspector. Once a failed report has closed
+  or a tower has been started, even by another tab, the focus is on the tower's name. So Enter and
+  Space change nothing until you move it, and the other keys and clicks work at once. The focus also
+  goes there when a tab catches up with a change that it missed, and when How to play would hand it
+  back to Call the inspector.
 - A new floor arrives on top, but may belong at any level. It can't be undone, and a reload doesn't
   escape it. It may mean that a floor which a hint put right has to move again.
 - Undo and Redo count as moves.
@@ -164,6 +169,7 @@ and saves it is only tested, as is the wording of its messages.
   hides who's stranded.
 - That the report waits for an open sheet, and that waiting changes nothing that's saved. What the
   main button reads meanwhile.
+- That Enter and Space change nothing, after each way to close a failed report or start a tower.
 - That the game and the stars are saved, that a save from the first version is still read, and that
   a reload doesn't take a new floor away.
 - That a game isn't given up unasked, and that no control on any screen changes a save that its tab

@@ -1,5 +1,5 @@
 // These check where a stray Enter or Space lands, once a report has closed or a tower has started.
-import test_tabs { BrowserTab, css, open_tab, wait }
+import test_tabs { BrowserTab, css, open_tab, role, wait }
 import ./game { Game }
 import ./player { figures, inspect, save_of, solve_gatehouse, solved_save }
 import ./rules/assembly { Assembly }
@@ -60,6 +60,7 @@ type Step =
   | click_outside
   | let_them_walk
   | start_elsewhere(is_heard: Bool)
+  | move_elsewhere(is_heard: Bool)
 
 fn take_step(tab: BrowserTab, step: Step) {
   match step {
@@ -67,12 +68,13 @@ fn take_step(tab: BrowserTab, step: Step) {
     :focus(target) => tab.focus(target)
     :press(key) => tab.press(key)
     :click_outside => {
-      tab.point_at(css(".report"), 0.5, 0.5)
+      tab.point_at(css(".report"), -20.0, -20.0)
       tab.pointer_down()
       tab.pointer_up()
     }
     :let_them_walk => wait(1m)
     :start_elsewhere(is_heard) => tab.store(:local, "progress", save_of(Game(3)), is_heard)
+    :move_elsewhere(is_heard) => tab.store(:local, "progress", solved_save(9), is_heard)
   }
 }
 
@@ -89,6 +91,7 @@ const ways: List<List<Step>> = [
   failed + [:press("escape")],
   failed + [:click_outside],
   failed + [:start_elsewhere(true)],
+  failed + [:move_elsewhere(true)],
   [Step.click("Plans")] + failed + [:press("enter")],
   [:click("Mirror Teal"), call, :click("Solve by eye"), :let_them_walk, :press("space")],
   [:click("Mirror Teal"), call, :press("?"), :let_them_walk, :press("escape"), :press("enter")],
@@ -98,6 +101,7 @@ const ways: List<List<Step>> = [
   passed + [:press("space")],
   passed + [:start_elsewhere(true)],
   passed + [:start_elsewhere(false), :press("enter")],
+  passed + [:move_elsewhere(false), :press("enter")],
   passed + [:press("?"), :start_elsewhere(true), :press("escape")],
   passed + [:click("All towers"), :click("4 floors")],
   [:click("All towers"), :click("The Bobbin"), :click("Give up")],
@@ -120,7 +124,7 @@ fn expect_no_stray_key_to_count(tab: BrowserTab) {
     tab.press(key)
     expect tab.stored(:local, "progress") == before and tab.count(css("dialog")) == 0
     expect tab.is_visible("Call the inspector")
-    wait(1s)
+    wait(150ms)
   }
 }
 
@@ -161,5 +165,10 @@ test "a key that closes How to play twice doesn't call the inspector" {
 test "otherwise a sheet gives the focus back to where it was" {
   (steps, control) = each((List<Step>(), "Mirror Teal"), (passed, "Next tower"))
   tab = after_steps(solved_save(1), steps + [:focus(control), :press("?"), :press("escape")])
-  expect tab.is_focused(control)
+  expect tab.is_focused(role(:button, control))
+}
+
+test "a move in another tab leaves the focus where it is" {
+  tab = after_steps(solved_save(1), [:focus("Mirror Teal"), :move_elsewhere(true)])
+  expect figures(tab)[1] == "9 moves" and tab.is_focused(role(:button, "Mirror Teal"))
 }

@@ -16,7 +16,7 @@ live saved = storage.slot(
   "progress",
   Progress(),
   from_text: Progress.read,
-  on.outside_change: forget_session(),
+  on.outside_change: follow_other_tab(),
 )
 
 var history = undo.History<Assembly>.new()
@@ -58,6 +58,9 @@ pub fn floor_id_of(person: Resident) -> Size { @tower.stack[person.home.level].i
 fn is_up_to_date() -> Bool {
   shown = copy @progress
   @saved.read_again()
+
+  // A second press of the same key would act on a game that the player hasn't seen.
+  if @progress != shown { attention.park_focus() }
   @progress == shown
 }
 
@@ -88,12 +91,19 @@ fn forget_session() {
   inspection.close()
 }
 
+// Another tab's save ends any visit here, and may be the start of a tower.
+fn follow_other_tab() {
+  if inspection.visit is not none or @game.moves + @game.failures == 0 { attention.park_focus() }
+  forget_session()
+}
+
 // Does nothing, and returns false, if the saved game isn't the one that the player meant to leave.
 pub fn start(new_game: Game, in_place_of: Game) -> Bool {
   if not is_up_to_date() or @game != in_place_of { return false }
   forget_session()
   change_game((edit it) => it = new_game)
   attention.scroll_to(lobby.id)
+  attention.park_focus()
   true
 }
 
@@ -191,5 +201,6 @@ pub fn call_inspector() {
 // Puts the inspector's report away, and turns to any floor that came with it.
 pub fn close_report() {
   if @new_floor is some(id) { attention.turn_to(id) }
+  if not @game.is_passed { attention.park_focus() }
   inspection.close()
 }

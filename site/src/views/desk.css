@@ -5,7 +5,7 @@ h1 { font-size: 2.4rem; line-height: 1; color: var(--lamp) }
 
 hgroup { padding-top: 1.1rem; border-top: 1px solid var(--line) }
 hgroup p { margin: 0 0 0.2rem; font-size: 0.75rem; letter-spacing: 0.12em; text-transform: uppercase; color: var(--faint) }
-h2 { margin: 0; font: 600 1.5rem / 1.2 var(--font-heading) }
+h2 { margin: 0; font: 600 1.5rem / 1.2 var(--font-heading); outline: none }
 
 .desk .figures { display: flex; flex-wrap: wrap; gap: 0.2rem 1rem; margin-top: -0.6rem; padding: 0; list-style: none; color: var(--faint) }
 .figures li { margin: 0 }

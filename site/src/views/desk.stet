@@ -1,5 +1,6 @@
 // The panel that names the tower, and has the buttons that aren't any one floor's.
 import icons { Icon }
+import ../attention
 import ../inspection
 import ../state
 import ../viewpoint { Viewpoint }
@@ -20,7 +21,7 @@ pub view Desk() {
           "Off the map"
         }
       </p>
-      <h2>{state.game.name()}</h2>
+      <TowerName/>
     </hgroup>
     <ul class="figures">
       <li>{state.tower.height().with_noun("floor", "floors")}</li>
@@ -37,6 +38,19 @@ pub view Desk() {
       </button>
     </nav>
   </header>
+}
+
+// Nothing behind a sheet can take the focus, so this waits for the sheet to close.
+view TowerName() {
+  live is_covered = inspection.has_report or picker.is_open or help.is_open
+
+  <h2
+    tabindex="-1"
+    autofocus={attention.parks_focus and not @is_covered}
+    on.blur={attention.free_focus()}
+  >
+    {state.game.name()}
+  </h2>
 }
 
 view Viewpoints() {
@@ -104,6 +118,8 @@ view MainButton() {
       class="primary"
       on.click={take_step(event)}
       on.keydown={if event.repeat and event.key == "Enter" { event.prevent_default() }}
+      // How to play would hand the focus back, to the second press of the key that closes it.
+      on.blur={if help.is_open and @step == :call { attention.park_focus() }}
     >
       <Icon name={icon_for(@step)}/>
       {@step.label}
