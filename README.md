@@ -11,11 +11,6 @@ them go. If anyone is stranded, you get one more floor.
 
 It's written in Stet, whose pages are experimental. It has only been tried in Chromium.
 
-## Open question
-
-Should a bolted floor be swapped along with its block? For now it can't be swapped at all. Moving it
-alone would break its bolt, and moving its block would shift floors that a swap has to leave alone.
-
 ## Playing
 
 - Turn or mirror a floor with its round buttons. Drag it in the stack, or use the arrows by its
