@@ -1,7 +1,7 @@
-// These mix hints with the player's other steps, and keep their own account of who's been helped.
+// These mix hints with the player's other steps, and check where they lead and what they cost.
 import test_tabs { BrowserTab, css, open_blank_tab }
 import ./game { Game }
-import ./player { solved_save }
+import ./player { choose_folly, figures, floor_order, solved_save, stranded_names }
 import ./progress { Progress }
 
 with test_tabs
@@ -49,4 +49,63 @@ test "Took no hints is kept just until a hint helps, whatever comes before and a
 
     expect saved_game(tab).has(:unaided) == not was_helped
   }
+}
+
+// A random tower of four floors.
+const three_solutions: [u8] = embed "golden/three_solutions.json"
+
+fn with_plum_first() -> BrowserTab {
+  tab = open_blank_tab()
+  tab.store(:local, "progress", three_solutions.utf8_lossy())
+  tab.visit("/")
+  for step in ["Move Plum down", "Move Plum down", "Mirror Plum", "Turn Plum clockwise"] {
+    tab.click(step)
+  }
+
+  tab
+}
+
+test "one turn from a pass, a hint makes that turn, though the game holds another solution" {
+  set_time_limit(120s)
+  tab = with_plum_first()
+  steps = [
+    "Move Teal down",
+    "Turn Teal counterclockwise",
+    "Mirror Coral",
+    "Turn Coral counterclockwise",
+  ]
+  for step in steps { tab.click(step) }
+  expect floor_order(tab) == ["Coral", "Teal", "Plum", "Lobby"]
+  expect stranded_names(tab) == ["Cleo", "Dev"]
+  tab.click("Hint")
+  expect tab.texts(css(".advice")) == ["Coral goes above Teal, this way round."]
+  expect floor_order(tab) == ["Coral", "Teal", "Plum", "Lobby"]
+  expect tab.texts(css(".tally strong")) == ["9 of 9"] and figures(tab)[1] == "9 moves"
+  tab.click("Undo")
+  expect stranded_names(tab) == ["Cleo", "Dev"]
+}
+
+test "two hints from a pass, two hints get there, even with a reload between them" {
+  set_time_limit(120s)
+  tab = with_plum_first()
+  tab.click("Turn Teal clockwise")
+  plum = saved_game(tab).puzzle.tower.stack[1]
+  tab.click("Hint")
+  expect tab.texts(css(".advice")) == ["Teal goes above Plum, this way round."]
+  expect saved_game(tab).puzzle.tower.stack[1] == plum and stranded_names(tab) == ["Cleo", "Dev"]
+  tab.reload()
+  tab.click("Hint")
+  expect tab.texts(css(".tally strong")) == ["9 of 9"]
+}
+
+test "in a tower with one solution, hints go up from the ground" {
+  tab = open_blank_tab()
+  tab.visit("/")
+  choose_folly(tab)
+  for name in ["Teal", "Sky", "Moss", "Rose", "Plum"] {
+    tab.click("Hint")
+    expect tab.texts(css(".advice"))[0].starts_with("{name} goes above ")
+  }
+
+  expect tab.texts(css(".tally strong")) == ["19 of 19"]
 }
