@@ -20,9 +20,12 @@ It's written in Stet, whose pages are experimental. It has only been tried in Ch
   ceiling. The lights are on in each room that has a way out.
 - Pick a tenant's name to see their route. The plan at the side shows the floor you last touched.
 - There are twelve towers, and random ones of 4, 6 or 8 floors.
-- A hint puts one floor right. If everyone can get out already, it only says so, which isn't a move
-  and leaves Undo and Redo alone. That counts as a hint while the stranded list is hidden, and is
-  free while it's shown.
+- A hint leads toward whichever solution takes the fewest hints from the tower as it lies, and puts
+  right the lowest floor that differs from it. That holds up to eight floors, counting the lobby and
+  any added ones. Above eight, it follows the game's own solution, which may not be the nearest. At
+  any height, a hint comes within a second, and hints alone lead to a pass.
+- If everyone can get out already, a hint only says so, which isn't a move and leaves Undo and Redo
+  alone. That counts as a hint while the stranded list is hidden, and is free while it's shown.
 - A pass earns a star for each of these: no failed inspection, no hints, and solving by eye, which
   hides who's stranded from your first move until the inspector comes.
 - In All towers, a tower that has passed is lit, and a screen reader is told its stars, as in "The
@@ -125,7 +128,8 @@ and saves it is only tested, as is the wording of its messages.
 | Every tenant sets off in an inspection, and just those who have a route count as out. That they walk along it is only tested. | picture/procession.stet |
 | An inspection passes just when everyone has a route out. A failure adds exactly one floor, on top, and leaves the others as they were. | game.stet, design/extension.stet, rules/attic.stet |
 | A game never loses a floor, and doesn't change once it has passed. | game.stet |
-| While anyone is stranded, a hint moves one floor, and the others keep their order and the way they lie. More floors then match the game's own solution, counting up from the ground. A random or grown tower may have other solutions, and a hint can lead away from one that you were near. | rules/puzzle.stet, game.stet |
+| While anyone is stranded, a hint moves one floor, and the others keep their order and the way they lie. More floors then match the solution that it leads to, counting up from the ground. Above eight floors, that's the game's own. | rules/puzzle.stet, game.stet |
+| Up to eight floors, a hint leads to the arrangement that takes the fewest hints, of all that pass a quick check for a way out. After each hint, the nearest of them is nearer than before, so hints can't go round in circles. That the quick check passes just the solutions is only tested. | rules/nearest.stet, rules/puzzle.stet |
 | Before the pass, a hint costs "Took no hints" just when it moves a floor, or the stranded list is hidden. One that moves no floor changes nothing else in the game. | game.stet |
 | A game starts with three stars. One is lost by failing an inspection, one by such a hint, and one by having Solve by eye off between the first move and the pass. Nothing else costs one, not even seeing who's stranded during the inspector's visit. None comes back. | game.stet, progress.stet |
 | A tower keeps the stars of its best pass. Playing never lowers them, and a pass changes no other tower's. | progress.stet |
@@ -139,6 +143,7 @@ and saves it is only tested, as is the wording of its messages.
 - A save gets the same checks when it's read. So do its floors, its tenants' ids and any
   certificate, and its counts must have room to grow. A game that fails is dropped for the first
   tower, and the stars are kept. Whether its counts and stars were earned is taken on trust.
+- The arrangement that a hint's search finds is checked to let everyone out, by their routes.
 - Each saved bolt is checked to be listed once, and to match how its two floors lie.
 - Each move is checked to keep the same floors, to leave the lobby alone, and to come before the
   pass.
@@ -156,6 +161,11 @@ and saves it is only tested, as is the wording of its messages.
   changes nothing in the game. That the walk plays in the stack.
 - That blocks move as bundles of paper do, over random moves, swaps, hints and inspections, and that
   hints then lead to a pass. That damage to the saved bolts or the choice of view costs nothing else.
+- That the hints' quick check agrees with the routes, on 7,000 random towers. That hints reach a pass
+  in as few as a search on paper can: from anywhere in towers of up to five floors, and from near a
+  solution in those of up to eight.
+- That a hint comes within a second was only measured, in Chromium. The slowest of 9,000 towers of
+  eight floors took 0.2 seconds, and a tower of 100 floors took 0.1.
 - That Undo after a swap gives back exactly the tower before it, and that a swap's button is named
   and disabled as it should be.
 - That walls stand out by 3 to 1. That's worked out from the style sheets' colors, for every floor's
@@ -181,7 +191,7 @@ and saves it is only tested, as is the wording of its messages.
 
 | In site/src | |
 |-|-|
-| rules/ | The grid, the tower, its bolts, routes and the puzzle, with their claims |
+| rules/ | The grid, the tower, its bolts, routes, the puzzle and the search for its nearest solution, with their claims |
 | design/ | Proposes towers and new floors, which the rules then accept or refuse |
 | picture/ | The geometry of the exploded view, and of routes |
 | game.stet, progress.stet | One game, and what's saved |

@@ -103,9 +103,10 @@ pub fn Game.take_hint(edit self, shows_stranded: Bool) -> Size? {
   }
 
   claim if result is some(level) {
+    goal = (old self).puzzle.goal()
     @puzzle.solution == old @puzzle.solution
-      and old @puzzle.tower.stack[level] != @puzzle.solution.stack[level]
-      and @puzzle.tower.stack[..level + 1] == @puzzle.solution.stack[..level + 1]
+      and old @puzzle.tower.stack[level] != goal.stack[level]
+      and @puzzle.tower.stack[..level + 1] == goal.stack[..level + 1]
   }
 
   // The other floors keep their order and their poses.

@@ -108,7 +108,8 @@ fn play(edit game: Game, edit model: Bundles, step: Play) {
       if moved { next.swap(first, second) }
     }
     :hint => {
-      if game.take_hint(true) is some(level) { expect level == model.hint(game.puzzle.solution) }
+      goal = game.puzzle.goal()
+      if game.take_hint(true) is some(level) { expect level == model.hint(goal) }
       return
     }
     :inspect => {

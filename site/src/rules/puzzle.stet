@@ -1,6 +1,7 @@
 // The player's tower, together with an arrangement of the same floors that lets everyone out.
 import json { Json }
 import ./climb { has_climber, needs_climb }
+import ./nearest { hints_between, nearest_solution }
 import ./residents { all_get_out, stranded }
 import ./tower { Tower }
 
@@ -59,30 +60,61 @@ pub fn Puzzle.grow(edit self, taller: Tower) -> Bool {
   true
 }
 
+// A taller tower has too many arrangements to search within a second.
+const tallest_searched = 8
+
+// The solution that hints lead to from where the floors now lie.
+pub fn Puzzle.goal(self) -> Tower {
+  claim result.plans == @tower.plans and is_solved(result)
+  claim result == if @tower.height() <= 8 { nearest_solution(@tower) } else { @solution }
+
+  if @tower.height() > tallest_searched { return @solution }
+  found = nearest_solution(@tower)
+  if not is_solved(found) { panic("the search left someone stranded") }
+  found
+}
+
 // The tower after one floor has been put right, and the level where that floor now is.
 pub data Hint { tower: Tower, level: Size }
 
-// Puts the lowest floor that differs from the solution right, so hints end in a solved tower.
+// Puts the lowest floor that differs from the goal right.
 pub fn Puzzle.hint(self) -> Hint? {
   claim (result is none) == is_solved(@tower)
   claim if result is some(hint) {
     hint.tower.plans == @tower.plans
       and hint.level < @tower.height()
-      and @tower.stack[hint.level] != @solution.stack[hint.level]
-      and hint.tower.stack[..hint.level + 1] == @solution.stack[..hint.level + 1]
+      and @tower.stack[hint.level] != @goal().stack[hint.level]
+      and hint.tower.stack[..hint.level + 1] == @goal().stack[..hint.level + 1]
   }
 
   // It gives away no other floor, and leaves the player's work on them as it was.
   claim if result is some(hint) {
-    id = @solution.stack[hint.level].id
+    id = @goal().stack[hint.level].id
     hint.tower.apart_from(id) == @tower.apart_from(id)
   }
 
+  // The nearest solution may change from one hint to the next, but it's always nearer than before.
+  claim if result is some(hint)
+      and @tower.height() <= 8
+      and nearest_solution(hint.tower) returns next {
+    hints_between(@tower.stack, @goal().stack) is some(before)
+      and hints_between(hint.tower.stack, next.stack) is some(after)
+      and after < before
+  }
+
   if is_solved(@tower) { return none }
+  goal = @goal()
   var level = 1
-  while @tower.stack[level] == @solution.stack[level] { level += 1 }
+  while @tower.stack[level] == goal.stack[level] { level += 1 }
 
   var tower = copy @tower
-  tower.put(level, @solution.stack[level])
+  tower.put(level, goal.stack[level])
+  proof nearest.one_nearer(
+    @tower.stack,
+    tower.stack,
+    goal.stack,
+    level,
+    @tower.level_of(goal.stack[level].id) else 0,
+  )
   Hint { tower, level }
 }
