@@ -1,5 +1,5 @@
 import codec
-import test_tabs { BrowserTab, css, open_tab, role, wait }
+import test_tabs { BoundingBox, BrowserTab, css, open_tab, role, wait }
 import ../player { floor_order, inspect, solve_gatehouse }
 
 with test_tabs
@@ -127,4 +127,65 @@ test "a tower that has passed shows the plan of whichever floor is clicked, and 
   expect tab.count(css(".lifted")) == 0
   tab.pointer_up()
   expect floor_order(tab) == ["Coral", "Teal", "Lobby"]
+}
+
+fn is_inside(inner: BoundingBox, outer: BoundingBox) -> Bool {
+  outer.x <= inner.x
+    and outer.y <= inner.y
+    and inner.x + inner.width <= outer.x + outer.width
+    and inner.y + inner.height <= outer.y + outer.height
+}
+
+fn boxes(tab: BrowserTab, selector: Str) -> List<BoundingBox> {
+  if tab.count(css(selector)) == 0 { [] } else { tab.bounding_boxes(css(selector)) }
+}
+
+// A box leaves out its shape's stroke, which reaches this share of a cell further.
+fn with_stroke(box: BoundingBox, cell: BoundingBox, share: F64) -> BoundingBox {
+  reach = cell.width * share
+  BoundingBox {
+    x: box.x - reach,
+    y: box.y - reach,
+    width: box.width + 2.0 * reach,
+    height: box.height + 2.0 * reach,
+  }
+}
+
+// Expects each cross on a plan to be in a cell, clear of every stair and big enough to see. Returns
+// how many share their cell with a stair.
+fn crosses_by_stairs(tab: BrowserTab, plan: Str) -> Int {
+  cells = boxes(tab, "{plan} .cell")
+  stairs = boxes(tab, "{plan} .wheel").map(box => with_stroke(box, cells[0], 0.5 / 40.0))
+  var sharing = 0
+  for bare in boxes(tab, "{plan} .cross") {
+    cross = with_stroke(bare, cells[0], 2.0 / 40.0)
+    expect not stairs.any(stair => stair.overlaps(cross))
+    cell = cells.first_where(it => is_inside(cross, it)) else panic("a cross leaves its cell")
+    if stairs.first_where(it => it.overlaps(cell)) is some(stair) {
+      expect is_inside(stair, cell) and min(stair.width, cross.width) > cell.width / 3.0
+      sharing += 1
+    } else {
+      expect (bare.width / cell.width).to_fixed(2) == "0.40"
+      expect ((bare.x - cell.x) / cell.width).to_fixed(2) == "0.30"
+      expect ((bare.y - cell.y) / cell.width).to_fixed(2) == "0.30"
+    }
+  }
+
+  sharing
+}
+
+test "at the start of Barley Twist, five crosses share a cell with a stair, and none is on it" {
+  set_time_limit(120s)
+  (width, height) = each((1280, 800), (390, 800))
+  tab = open_tab("/")
+  tab.resize(width, height)
+  for step in ["All towers", "Barley Twist", "Plans", role(:img, "Plum floor")] { tab.click(step) }
+  wait(1s)
+  expect tab.count(css(".board .cross")) == 9
+  expect [0, 1, 2, 3, 4].map(id => crosses_by_stairs(tab, "#floor-{id} .plan")) == [0, 1, 1, 1, 2]
+  expect crosses_by_stairs(tab, ".blueprint .plan") == 1
+  for plan in ["#floor-3", ".blueprint"] {
+    crossed = marked(tab, "{plan} .mark-dead_end")
+    expect marked(tab, "{plan} .mark-stair.joined").count(cell => crossed.has(cell)) == 1
+  }
 }
