@@ -1,6 +1,8 @@
 import codec
-import test_tabs { BoundingBox, BrowserTab, css, open_tab, role, wait }
-import ../player { floor_order, inspect, solve_gatehouse }
+import test_tabs { BoundingBox, BrowserTab, css, open_blank_tab, open_tab, role, wait }
+import ../game { Game }
+import ../paper { Place, on_paper, survey }
+import ../player { floor_order, inspect, save_of, solve_gatehouse }
 
 with test_tabs
 
@@ -187,5 +189,36 @@ test "at the start of Barley Twist, five crosses share a cell with a stair, and 
   for plan in ["#floor-3", ".blueprint"] {
     crossed = marked(tab, "{plan} .mark-dead_end")
     expect marked(tab, "{plan} .mark-stair.joined").count(cell => crossed.has(cell)) == 1
+  }
+}
+
+// How many of this floor's stairs have a blocked stair just below them, on paper.
+fn crowded_stairs(places: [Place], level: Int) -> Int {
+  blocked = places.filter(it => it.level == level - 1 and it.square.has_stair and not it.leads_up)
+  places.count(
+    it => it.level == level and it.square.has_stair and blocked.any(below => below.cell == it.cell)
+  )
+}
+
+test "in random towers, no cross on any plan overlaps a stair, or is left out to make room" {
+  set_time_limit(120s)
+  (seed, width) = each((1, 1280), (2, 1280), (3, 768), (4, 390), (5, 340))
+  game = Game.surprise(8, seed)
+  tab = open_blank_tab()
+  tab.resize(width, 800)
+  tab.store(:local, "progress", save_of(game))
+  tab.visit("/")
+  tab.click("Plans")
+  layers = on_paper(game.puzzle.tower)
+  places = survey(layers.map(layer => layer.sheet))
+  expect any level in 0..8 { crowded_stairs(places, level) > 0 }
+  tab.press("down")
+  for level, layer in layers {
+    wait(1s)
+    for plan in ["#floor-{layer.id} .plan", ".blueprint .plan"] {
+      expect crosses_by_stairs(tab, plan) == crowded_stairs(places, level)
+    }
+
+    tab.press("up")
   }
 }
