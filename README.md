@@ -64,6 +64,8 @@ It's written in Stet, whose pages are experimental. It has only been tried in Ch
   both ends, in the order that they're walked.
 - On every plan, the side one too, a wall has its floor's color and a dark edge. The color stands
   out from a dark room, and the edge from a lit one, by a contrast of 3 to 1 or more.
+- On every plan, the side one too, a cross never overlaps a stair. Where the two share a cell, both
+  are drawn smaller, in opposite corners of it.
 - Switching isn't a move, and changes nothing in the game, in this tab or another. The choice
   outlasts a reload and a change of tower, and all tabs share it. A damaged choice is Stack.
 - The inspector's walk always plays in the stack. The two buttons are disabled until the report is
@@ -170,6 +172,7 @@ and saves it is only tested, as is the wording of its messages.
   and disabled as it should be.
 - That walls stand out by 3 to 1. That's worked out from the style sheets' colors, for every floor's
   color, and not from the screen.
+- That no cross on a plan overlaps a stair or leaves its cell, by their boxes in Chromium.
 - That each button, key and drag makes its move, that Undo and Redo work, and that solving by eye
   hides who's stranded.
 - That the report waits for an open sheet, and that waiting changes nothing that's saved. What the

@@ -20,6 +20,10 @@ text { font-size: var(--name-size, 11px); font-weight: 700; text-anchor: middle;
 .joined .wheel { fill: var(--joined) }
 .joined .hole { stroke: var(--joined) }
 
+/* A stair and a cross that share a cell take opposite corners of it, inside any walls. */
+.crowded :is(.wheel, .spokes) { transform: translate(-8px, -8px) scale(0.68) }
+.crowded .cross { transform: translate(9px, 9px) scale(0.7) }
+
 .legend { display: grid; grid-template-columns: auto auto; gap: 0.1rem 0.8rem; margin: 0; padding: 0; list-style: none; font-size: 0.78rem; color: var(--faint) }
 .legend li { display: flex; align-items: center; gap: 0.25rem; margin: 0 }
 .legend li:nth-child(even) { grid-row: 2 }

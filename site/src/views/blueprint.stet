@@ -71,29 +71,35 @@ view Outline(level: Size) {
 
 view Marks(level: Size) {
   floors = state.floors
+  crosses =
+    (floors.get(level - 1)?.stairs else []).filter(cell => not connects(floors, level - 1, cell))
 
   for cell in floors[level].openings key cell.index() {
     <Mark cell={cell} symbol={:opening} is_joined={connects(floors, level - 1, cell)}/>
   }
   for cell in floors[level].stairs key cell.index() {
-    <Mark cell={cell} symbol={:stair} is_joined={connects(floors, level, cell)}/>
+    <Mark
+      cell={cell}
+      symbol={:stair}
+      is_joined={connects(floors, level, cell)}
+      is_crowded={crosses.has(cell)}
+    />
   }
   if floors.get(level + 1) is some(above) {
     for cell in above.openings key cell.index() {
       if not connects(floors, level, cell) { <Mark cell={cell} symbol={:overhead}/> }
     }
   }
-  if floors.get(level - 1) is some(below) {
-    for cell in below.stairs key cell.index() {
-      if not connects(floors, level - 1, cell) { <Mark cell={cell} symbol={:dead_end}/> }
-    }
+  for cell in crosses key cell.index() {
+    <Mark cell={cell} symbol={:dead_end} is_crowded={floors[level].stairs.has(cell)}/>
   }
 }
 
-view Mark(cell: Cell, symbol: Symbol, is_joined: Bool = false) {
+view Mark(cell: Cell, symbol: Symbol, is_joined: Bool = false, is_crowded: Bool = false) {
   <g
     class="mark-{symbol.name}"
     class.joined={is_joined}
+    class.crowded={is_crowded}
     transform="translate({flat(middle_of(cell)).text()})"
   >
     <Glyph symbol={symbol}/>
