@@ -64,3 +64,30 @@ test "a drag that's called off moves nothing" {
   expect floor_order(tab) == ["Teal", "Coral", "Lobby"]
   expect figures(tab) == ["3 floors", "0 moves"]
 }
+
+// Presses the mouse left of a button's middle, and lets go 10 pixels further right.
+fn slip_on(tab: BrowserTab, label: Str) {
+  button = role(:button, label)
+  wait(500ms)
+  tab.point_at(button, 12.0, 16.0)
+  tab.pointer_down()
+  for x in [16.0, 22.0] { tab.point_at(button, x, 16.0) }
+  tab.pointer_up()
+}
+
+test "a click that slips within its button counts, and one that slips off it does nothing" {
+  set_time_limit(120s)
+  tab = open_tab("/")
+  slip_on(tab, "Mirror Coral")
+  expect figures(tab)[1] == "1 move"
+  for label in ["Turn Coral counterclockwise", "Move Teal down"] { slip_on(tab, label) }
+  expect tab.texts(css(".tally strong")) == ["5 of 5"] and figures(tab)[1] == "3 moves"
+
+  wait(500ms)
+  tab.point_at(role(:button, "Mirror Teal"), 16.0, 16.0)
+  tab.pointer_down()
+  tab.point_at(role(:img, "Coral floor"), 0.5, 0.5)
+  wait(300ms)
+  tab.pointer_up()
+  expect tab.texts(css(".tally strong")) == ["5 of 5"] and figures(tab)[1] == "3 moves"
+}
