@@ -65,13 +65,21 @@ test "a drag that's called off moves nothing" {
   expect figures(tab) == ["3 floors", "0 moves"]
 }
 
+const whole_tower = css(".tower")
+
+// Where a button's middle is in the tower, since a test can't aim at one that's disabled.
+fn middle_of(tab: BrowserTab, label: Str) -> (F64, F64) {
+  (button, around) = (tab.bounding_box(role(:button, label)), tab.bounding_box(whole_tower))
+  (button.x + button.width / 2.0 - around.x, button.y + button.height / 2.0 - around.y)
+}
+
 // Presses the mouse left of a button's middle, and lets go 10 pixels further right.
 fn slip_on(tab: BrowserTab, label: Str) {
-  button = role(:button, label)
   wait(500ms)
-  tab.point_at(button, 12.0, 16.0)
+  (x, y) = middle_of(tab, label)
+  tab.point_at(whole_tower, x - 5.0, y)
   tab.pointer_down()
-  for x in [16.0, 22.0] { tab.point_at(button, x, 16.0) }
+  for slip in [-1.0, 5.0] { tab.point_at(whole_tower, x + slip, y) }
   tab.pointer_up()
 }
 
@@ -90,4 +98,86 @@ test "a click that slips within its button counts, and one that slips off it doe
   wait(300ms)
   tab.pointer_up()
   expect tab.texts(css(".tally strong")) == ["5 of 5"] and figures(tab)[1] == "3 moves"
+}
+
+// Its floors are Lobby, Coral, a block of Teal and Plum, and Moss.
+fn open_barley_twist(browser: Str) -> BrowserTab {
+  tab = open_tab("/", browser)
+  tab.resize(1280, 1000)
+  for step in ["All towers", "Barley Twist", "Bolt Plum to Teal"] { tab.click(step) }
+  tab
+}
+
+// Those that are in the page as a floor's own, whether they're enabled or not.
+fn buttons_of(tab: BrowserTab, id: Int) -> List<Text> {
+  kinds = [".tag button:first-of-type", ".tag button:last-of-type", ".seam button"]
+  twists = [1, 2, 3].map(nth => ".twists button:nth-child({nth})")
+  labels = kinds.map(kind => tab.name_of(css("#floor-{id} {kind}")))
+    + twists.map(kind => tab.name_of(css("#floor-{id} {kind}")))
+  expect Set.of(labels).size == tab.count(css("#floor-{id} button"))
+  labels
+}
+
+test "on any of a floor's buttons, a click that slips does just what a steady one does" {
+  set_time_limit(120s)
+  id = each(1, 3)
+  (steady, slipping) = (open_barley_twist("steady"), open_barley_twist("slipping"))
+  for at in 0..6 {
+    label = buttons_of(steady, id)[at]
+    if steady.is_enabled(role(:button, label)) { steady.click(role(:button, label)) }
+    slip_on(slipping, label)
+    expect slipping.stored(:local, "progress") == steady.stored(:local, "progress")
+  }
+}
+
+test "no press that begins on a floor's button drags the floor, even if the button is disabled" {
+  set_time_limit(120s)
+  (id, by_finger) = (each(1, 4), each(false, true))
+  tab = open_barley_twist("tab")
+  saved = tab.stored(:local, "progress")
+  expect buttons_of(tab, id).any(label => tab.is_disabled(label))
+  for button in buttons_of(tab, id) {
+    (x, y) = middle_of(tab, button)
+    if by_finger {
+      tab.finger_down(whole_tower, x, y)
+    } else {
+      tab.point_at(whole_tower, x, y)
+      tab.pointer_down()
+      tab.point_at(role(:img, "Teal floor"), 0.5, 0.5)
+    }
+
+    wait(1s)
+    expect (button, tab.count(css(".lifted"))) == (button, 0)
+    if by_finger { tab.cancel_touch() } else { tab.pointer_up() }
+    expect tab.stored(:local, "progress") == saved
+  }
+}
+
+test "a floor's picture and its handle do lift it" {
+  (target, at) = each((role(:img, "Teal floor"), 0.5), (role(:button, "Move Teal"), 8.0))
+  by_finger = each(false, true)
+  tab = open_tab("/")
+  if by_finger {
+    tab.finger_down(target, at, at)
+  } else {
+    tab.point_at(target, at, at)
+    tab.pointer_down()
+  }
+
+  wait(1s)
+  if by_finger {
+    tab.finger_move(role(:img, "Coral floor"), 0.5, 0.5)
+  } else {
+    tab.point_at(role(:img, "Coral floor"), 0.5, 0.5)
+  }
+
+  expect tab.count(css(".lifted")) == 1
+}
+
+test "a block that's carried by its handle leaves the floor whose button was last pressed chosen" {
+  tab = open_barley_twist("tab")
+  tab.click("Mirror Teal")
+  tab.press_in("Move Plum and Teal", "space")
+  for key in ["up", "space"] { tab.press(key) }
+  expect floor_order(tab)[0] == "Plum" and tab.texts(css(".chosen h2")) == ["Teal"]
 }
