@@ -16,6 +16,8 @@ It's written in Stet, whose pages are experimental. It has only been tried in Ch
 - Turn or mirror a floor with its round buttons. Drag it in the stack, or use the arrows by its
   name, to restack it. In Plans, it can also be swapped with the chosen floor. The lobby never
   moves. `?` lists the keys.
+- A mouse press that begins and ends on one of a floor's buttons is a click, however it slips in
+  between. No press that begins on such a button drags the floor.
 - A stair that connects is green, and can be walked both ways. A red cross shows where one hits the
   ceiling. The lights are on in each room that has a way out.
 - Pick a tenant's name to see their route. The plan at the side shows the floor you last touched.
@@ -173,8 +175,8 @@ and saves it is only tested, as is the wording of its messages.
 - That walls stand out by 3 to 1. That's worked out from the style sheets' colors, for every floor's
   color, and not from the screen.
 - That no cross on a plan overlaps a stair or leaves its cell, by their boxes in Chromium.
-- That each button, key and drag makes its move, that Undo and Redo work, and that solving by eye
-  hides who's stranded.
+- That each button, key and drag makes its move, even if a click slips, that Undo and Redo work, and
+  that solving by eye hides who's stranded.
 - That the report waits for an open sheet, and that waiting changes nothing that's saved. What the
   main button reads meanwhile.
 - That Enter and Space change nothing, after each way to close a failed report or start a tower.

@@ -90,8 +90,15 @@ pub view SwapButton(id: Size, level: Size) {
   />
 }
 
+// The stack would take a press that slips for the start of a drag, so it's never told of one.
 view Tool(label: Str, icon: icons.Drawing, ...button) {
-  <button class="icon ghost tool" aria-label={label} data-tip={label} ...>
+  <button
+    class="icon ghost tool"
+    aria-label={label}
+    data-tip={label}
+    on.pointerdown={event.stop_propagation()}
+    ...
+  >
     <Icon name={icon}/>
   </button>
 }

@@ -65,6 +65,8 @@ view Storey(id: Size) {
     class.chosen={id == attention.floor_id}
     on.click={attention.choose(id)}
     on.pointerdown={@grabbed = id}
+    // A press on a button only gets here as this.
+    on.mousedown={@grabbed = id}
   >
     <div class="tag"><Lift id={id} level={level}/></div>
     <Picture id={id} level={level}/>
