@@ -1,6 +1,6 @@
 import sim { always }
 import test_tabs { BrowserTab, css, open_tab, wait }
-import ../player { figures, solve_gatehouse, solved_save, stars_of }
+import ../player { figures, inspect, solve_gatehouse, solved_save, stars_of }
 
 with test_tabs
 
@@ -126,4 +126,17 @@ test "however the walk ends, the main button and its note then read as they will
   }
 
   expect after_walk[0] == (if passes { "Next tower" } else { "Call the inspector" })
+}
+
+// What a screen reader is told of each line of the certificate.
+fn merits_told(tab: BrowserTab) -> List<Text> {
+  [1, 2, 3].map(nth => tab.name_of(css(".report li:nth-child({nth})")))
+}
+
+test "after a pass by hints, a screen reader is told which stars were missed" {
+  tab = open_page()
+  for _ in 0..2 { tab.click("Hint") }
+  inspect(tab)
+  expect merits_told(tab)
+    == ["Passed at the first call, earned", "Took no hints, missed", "Solved by eye, missed"]
 }
