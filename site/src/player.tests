@@ -53,8 +53,9 @@ pub fn choose_folly(tab: BrowserTab) {
   tab.click("Escher's Folly")
 }
 
-pub fn save_of(game: Game) -> Text {
+pub fn save_of(game: Game, shows_stranded: Bool = true) -> Text {
   var kept = Progress()
+  kept.show_stranded(shows_stranded)
   kept.take_note(game)
   json.encode(kept)
 }

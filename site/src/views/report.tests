@@ -1,6 +1,8 @@
 import sim { always }
 import test_tabs { BrowserTab, css, open_tab, wait }
-import ../player { figures, inspect, solve_gatehouse, solved_save, stars_of }
+import ../game { Game }
+import ../player { figures, inspect, save_of, solve_gatehouse, solved_save, stars_of }
+import ../rules/assembly { Assembly }
 
 with test_tabs
 
@@ -139,4 +141,21 @@ test "after a pass by hints, a screen reader is told which stars were missed" {
   inspect(tab)
   expect merits_told(tab)
     == ["Passed at the first call, earned", "Took no hints, missed", "Solved by eye, missed"]
+}
+
+test "whichever stars a pass earns, a screen reader is told what the certificate shows" {
+  (first_time, unaided, by_eye) = (each(true, false), each(true, false), each(true, false))
+  var game = Game(0)
+  if not first_time { game.inspect(1) }
+  if not unaided { _ = game.take_hint(false) }
+  game.rearrange(Assembly(game.puzzle.solution))
+  tab = open_page()
+  tab.store(:local, "progress", save_of(game, shows_stranded: not by_eye))
+  inspect(tab)
+  for at, is_earned in [first_time, unaided, by_eye] {
+    (line, label) = (".report li:nth-child({at + 1})", Merit.all[at].label)
+    expect merits_told(tab)[at] == label + (if is_earned { ", earned" } else { ", missed" })
+    expect tab.is_visible(css("{line} .earned")) == is_earned
+    expect tab.is_visible(css("{line} s", text: label)) != is_earned
+  }
 }
