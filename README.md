@@ -30,6 +30,7 @@ It's written in Stet, whose pages are experimental. It has only been tried in Ch
   alone. That counts as a hint while the stranded list is hidden, and is free while it's shown.
 - A pass earns a star for each of these: no failed inspection, no hints, and solving by eye, which
   hides who's stranded from your first move until the inspector comes.
+- On the certificate, a screen reader is told "earned" or "missed" after each of the three lines.
 - In All towers, a tower that has passed is lit, and a screen reader is told its stars, as in "The
   Gatehouse, 3 stars". One that has never passed has its bare name.
 - The report never shares the screen with All towers or How to play. It waits until that sheet is
@@ -190,7 +191,7 @@ and saves it is only tested, as is the wording of its messages.
   able to get out. That a new floor has tenants, and may belong at any level.
 - That each of the twelve towers has exactly one solution, by a search of its arrangements. A random
   tower may have several, and so may one that has grown.
-- The names, what a screen reader is told of each tower, the animation and the layout.
+- The names, what a screen reader is told of each tower and each star, the animation and the layout.
 
 ## The code
 

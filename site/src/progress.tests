@@ -3,7 +3,10 @@ import ./player { figures, inspect, solve_gatehouse, stars_of, stranded_names }
 
 with test_tabs
 
-fn merits(tab: BrowserTab) -> List<Text> { tab.texts(css(".report li:has(.earned)")) }
+// As they're shown, without the words that are only for a screen reader.
+fn merits(tab: BrowserTab) -> List<Text> {
+  tab.texts(css(".report li:has(.earned) > [aria-hidden]"))
+}
 
 fn struck_out(tab: BrowserTab) -> List<Text> { tab.texts(css(".report s")) }
 

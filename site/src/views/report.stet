@@ -19,9 +19,15 @@ view Certificate() {
   <p>"All {state.everyone.size} tenants reached the street."</p>
   <ul>
     for merit in Merit.all {
-      <li class.missed={not state.game.has(merit)}>
-        <Star is_earned={state.game.has(merit)}/>
-        if state.game.has(merit) { {merit.label} } else { <s>{merit.label}</s> }
+      is_earned = state.game.has(merit)
+      verdict = if is_earned { "earned" } else { "missed" }
+      <li class.missed={not is_earned}>
+        <Star is_earned={is_earned}/>
+        <span aria-hidden="true">
+          if is_earned { {merit.label} } else { <s>{merit.label}</s> }
+        </span>
+        // This has the whole line, so that a screen reader doesn't stop before the verdict.
+        <span class="sr-only">"{merit.label}, {verdict}"</span>
       </li>
     }
   </ul>

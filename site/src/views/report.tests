@@ -130,9 +130,15 @@ test "however the walk ends, the main button and its note then read as they will
   expect after_walk[0] == (if passes { "Next tower" } else { "Call the inspector" })
 }
 
-// What a screen reader is told of each line of the certificate.
+// What a screen reader is told of each line of the certificate. It skips what's aria-hidden, which
+// `name_of` leaves in.
 fn merits_told(tab: BrowserTab) -> List<Text> {
-  [1, 2, 3].map(nth => tab.name_of(css(".report li:nth-child({nth})")))
+  [1, 2, 3].map(nth => {
+    line = ".report li:nth-child({nth})"
+    hidden = tab.texts(css("{line} > [aria-hidden='true']")).join("")
+    name = tab.name_of(css(line))
+    Text(name.strip_prefix(hidden) else name)
+  })
 }
 
 test "after a pass by hints, a screen reader is told which stars were missed" {
