@@ -16,7 +16,7 @@ It's written in Stet, whose pages are experimental. It has only been tried in Ch
 - Turn or mirror a floor with its round buttons. Drag it in the stack, or use the arrows by its
   name, to restack it. In Plans, it can also be swapped with the chosen floor. The lobby never
   moves. `?` lists the keys.
-- A mouse press that begins and ends on one of a floor's buttons is a click, however it slips in
+- A mouse press that begins and ends on the same button of a floor is a click, however it slips in
   between. No press that begins on such a button drags the floor.
 - A stair that connects is green, and can be walked both ways. A red cross shows where one hits the
   ceiling. The lights are on in each room that has a way out.
@@ -166,9 +166,9 @@ and saves it is only tested, as is the wording of its messages.
   changes nothing in the game. That the walk plays in the stack.
 - That blocks move as bundles of paper do, over random moves, swaps, hints and inspections, and that
   hints then lead to a pass. That damage to the saved bolts or the choice of view costs nothing else.
-- That the hints' quick check agrees with the routes, on 7,000 random towers. That hints reach a pass
-  in as few as a search on paper can: from anywhere in towers of up to five floors, and from near a
-  solution in those of up to eight.
+- That the hints' quick check agrees with the routes, on 7,000 random towers, and so that their
+  search always finds a solution. That hints reach a pass in as few as a search on paper can: from
+  anywhere in towers of up to five floors, and from near a solution in those of up to eight.
 - That a hint comes within a second was only measured, in Chromium. The slowest of 9,000 towers of
   eight floors took 0.2 seconds, and a tower of 100 floors took 0.1.
 - That Undo after a swap gives back exactly the tower before it, and that a swap's button is named
@@ -202,7 +202,7 @@ and saves it is only tested, as is the wording of its messages.
 | picture/ | The geometry of the exploded view, and of routes |
 | game.stet, progress.stet | One game, and what's saved |
 | state.stet, attention.stet, inspection.stet, viewpoint.stet | The page's vars |
-| paper.tests, bundles.tests | The models that the tests compare the rules and the page with |
+| paper.tests, bundles.tests, nearest_hints.tests | The models that the tests compare the rules and the page with |
 | views/ | The markup, with a style sheet for each file |
 
 The page uses Stet's look, icons, dialog, shortcuts and tooltips, extra/sortable and extra/undo. It

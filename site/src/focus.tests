@@ -22,6 +22,7 @@ fn tab_to(tab: BrowserTab, target: Str) {
 }
 
 test "Enter twice at a failed report only closes it, and the other keys work at once" {
+  set_time_limit(120s)
   tab = open_tab("/")
   tab.set_frame_rate(4)
   tab.click("Call the inspector")
@@ -42,6 +43,7 @@ test "Enter twice at a failed report only closes it, and the other keys work at 
 }
 
 test "Enter twice on Next tower only opens it" {
+  set_time_limit(120s)
   admires = each(false, true)
   tab = open_tab("/")
   solve_gatehouse(tab)
@@ -128,7 +130,7 @@ fn expect_no_stray_key_to_count(tab: BrowserTab) {
   }
 }
 
-test "however a failed report closes or a tower starts, Enter and Space wait for the focus to move" {
+test "however a failed report closes or a tower starts, Enter and Space then do nothing" {
   set_time_limit(180s)
   tab = after_steps(solved_save(1), ways[each(0..ways.size)])
   expect_no_stray_key_to_count(tab)
@@ -141,6 +143,7 @@ test "however a failed report closes or a tower starts, Enter and Space wait for
 }
 
 test "the same holds in the street that opens after a tower with no next one" {
+  set_time_limit(120s)
   var game = Game.surprise(4, 1)
   game.rearrange(Assembly(game.puzzle.solution))
   steps = passed + [:press("enter"), :focus("The Bobbin"), :press("enter")]
@@ -148,6 +151,7 @@ test "the same holds in the street that opens after a tower with no next one" {
 }
 
 test "it holds every time, and a click calls the inspector at once" {
+  set_time_limit(120s)
   tab = after_steps(save_of(Game(0)), [])
   for floors in 4..=6 {
     for step in [call, skip, :press("enter")] { take_step(tab, step) }

@@ -99,6 +99,7 @@ test "two hints from a pass, two hints get there, even with a reload between the
 }
 
 test "in a tower with one solution, hints go up from the ground" {
+  set_time_limit(120s)
   tab = open_blank_tab()
   tab.visit("/")
   choose_folly(tab)

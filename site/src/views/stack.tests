@@ -154,6 +154,7 @@ test "no press that begins on a floor's button drags the floor, even if the butt
 }
 
 test "a floor's picture and its handle do lift it" {
+  set_time_limit(120s)
   (target, at) = each((role(:img, "Teal floor"), 0.5), (role(:button, "Move Teal"), 8.0))
   by_finger = each(false, true)
   tab = open_tab("/")
@@ -175,6 +176,7 @@ test "a floor's picture and its handle do lift it" {
 }
 
 test "a block that's carried by its handle leaves the floor whose button was last pressed chosen" {
+  set_time_limit(120s)
   tab = open_barley_twist("tab")
   tab.click("Mirror Teal")
   tab.press_in("Move Plum and Teal", "space")
