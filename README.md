@@ -18,6 +18,8 @@ It's written in Stet, whose pages are experimental. It has only been tried in Ch
   moves. `?` lists the keys.
 - A mouse press that begins and ends on the same button of a floor is a click, however it slips in
   between. No press that begins on such a button drags the floor.
+- While a floor is held by a click on its handle, a click on a floor's button only puts the held
+  floor down there.
 - A stair that connects is green, and can be walked both ways. A red cross shows where one hits the
   ceiling. The lights are on in each room that has a way out.
 - Pick a tenant's name to see their route. The plan at the side shows the floor you last touched.
@@ -42,6 +44,8 @@ It's written in Stet, whose pages are experimental. It has only been tried in Ch
   Space change nothing until you move it, and the other keys and clicks work at once. The focus also
   goes there when a tab catches up with a change that it missed, and when How to play would hand it
   back to Call the inspector.
+- If a tab hears of another's new tower only after play has begun in it, and the inspector isn't
+  visiting, its focus stays where it was.
 - A new floor arrives on top, but may belong at any level. It can't be undone, and a reload doesn't
   escape it. It may mean that a floor which a hint put right has to move again.
 - Undo and Redo count as moves.
@@ -56,6 +60,7 @@ It's written in Stet, whose pages are experimental. It has only been tried in Ch
   damaged switch is turned off. Text that isn't a JSON object has no parts, and is set aside whole.
 - A browser has no lock on its storage, so of two saves that are milliseconds apart, one may be
   lost.
+- A browser that's killed may lose its last few seconds of play.
 
 ### Stack and Plans
 
