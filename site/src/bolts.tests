@@ -1,8 +1,9 @@
 // These play with bolts in the stack.
 import json
 import test_tabs { BrowserTab, css, open_tab, role, wait }
-import ./player { bolts, choose_folly, figures, floor_order, inspect, solve_gatehouse }
-import ./progress { Progress }
+import ./player {
+  bolts, choose_folly, edit_save, figures, floor_order, inspect, saved_game, solve_gatehouse,
+}
 
 with test_tabs
 
@@ -163,10 +164,7 @@ test "bolts outlast a reload, unless they're damaged, which costs nothing else" 
   for step in ["Mirror Coral", "Bolt Teal to Coral"] { tab.click(step) }
   tab.reload()
   expect bolts(tab) == ["Teal from Coral"]
-  text = tab.stored(:local, "progress") else ""
-  saved = json.encode(json.decode<Progress>(text).game.bolts)
-  tab.store(:local, "progress", text.replace(saved, `"rust"`))
-  tab.reload()
+  edit_save(tab, json.encode(saved_game(tab).bolts), `"rust"`)
   expect figures(tab) == ["3 floors", "2 moves"] and bolts(tab) == []
 
   // Coral's stairs are at 3,0 and 4,1 before it's mirrored.

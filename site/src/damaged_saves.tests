@@ -1,10 +1,10 @@
 // These damage a save, as a person or another version might.
 import json
-import test_tabs { css, open_blank_tab }
+import test_tabs { css }
 import ./game { Game }
 import ./progress { Progress }
-import ./rules/assembly { Assembly }
 import ./rules/grid
+import ./player { open_save, saved_text, solved }
 
 // The first tower has three stars, the second has two, and the third is being solved by eye.
 fn played() -> Progress {
@@ -13,7 +13,7 @@ fn played() -> Progress {
   for number in 0..2 {
     var game = Game(number)
     for _ in 0..number { _ = game.take_hint(false) }
-    game.rearrange(Assembly(game.puzzle.solution))
+    game = solved(game)
     game.inspect(0)
     progress.take_note(game)
   }
@@ -102,14 +102,14 @@ fn Entry.text(self) -> Text {
   }
 }
 
-fn save_of(game: Str, records: Str, switch: Str) -> Text {
+fn save_with_parts(game: Str, records: Str, switch: Str) -> Text {
   `{"game":` + game + `,"records":` + records + `,"shows_stranded":` + switch + "}"
 }
 
 fn expect_only_sound_entries_count(entries: [Entry]) {
   game = Game(2)
   list = "[{entries.map(entry => entry.text()).join(",")}]"
-  progress = Progress.read(save_of(json.encode(game), list, "false"))
+  progress = Progress.read(save_with_parts(json.encode(game), list, "false"))
   expect progress?.game == game and progress?.shows_stranded == false
   for number in 0..12 {
     scores = [0, 1, 2, 3].filter(
@@ -132,13 +132,11 @@ test "each kind of bad entry is dropped, and costs its neighbors nothing" {
 // A page reads JSON with the browser's parser, and not the one that the other tests use.
 test "the page drops every kind of bad entry too, and saves the rest" with test_tabs {
   (first, last) = (`{"number":0,"stars":3.0}`, `{"number":11,"stars":0}`)
-  tab = open_blank_tab()
   list = "[{first},{bad_entries.join(",")},{last}]"
-  tab.store(:local, "progress", save_of(json.encode(Game(2)), list, "false"))
-  tab.visit("/")
+  tab = open_save(save_with_parts(json.encode(Game(2)), list, "false"))
   tab.click("Mirror Teal")
   expect tab.texts(css(".desk h2")) == ["Corkscrew Court"] and tab.is_checked("Solve by eye")
-  saved = tab.stored(:local, "progress") else ""
+  saved = saved_text(tab) else ""
   expect saved.contains(`"records":[{"number":0,"stars":3},{"number":11,"stars":0}]`)
 }
 
@@ -149,7 +147,7 @@ test "an entry that's been damaged to name another tower doesn't lower that towe
 test "whichever of the game, the stars and the switch are damaged, the others are kept" {
   wrong = each("7", "null", `"true"`, `{}`)
   (has_game, has_stars, has_switch) = (each(true, false), each(true, false), each(true, false))
-  save = save_of(
+  save = save_with_parts(
     if has_game { json.encode(Game(2)) } else { wrong },
     if has_stars { `[{"number":1,"stars":2}]` } else { wrong },
     if has_switch { "false" } else { wrong },

@@ -1,8 +1,10 @@
 // These check where a stray Enter or Space lands, once a report has closed or a tower has started.
 import test_tabs { BrowserTab, css, open_tab, role, wait }
 import ./game { Game }
-import ./player { figures, inspect, save_of, solve_gatehouse, solved_save }
-import ./rules/assembly { Assembly }
+import ./player {
+  figures, inspect, open_save, save_of, saved_text, solve_gatehouse, solved, solved_save,
+  store_save,
+}
 
 with test_tabs
 
@@ -75,8 +77,8 @@ fn take_step(tab: BrowserTab, step: Step) {
       tab.pointer_up()
     }
     :let_them_walk => wait(1m)
-    :start_elsewhere(is_heard) => tab.store(:local, "progress", save_of(Game(3)), is_heard)
-    :move_elsewhere(is_heard) => tab.store(:local, "progress", solved_save(9), is_heard)
+    :start_elsewhere(is_heard) => store_save(tab, save_of(Game(3)), is_heard)
+    :move_elsewhere(is_heard) => store_save(tab, solved_save(9), is_heard)
   }
 }
 
@@ -112,19 +114,17 @@ const ways: List<List<Step>> = [
 ]
 
 fn after_steps(save: Str, steps: [Step]) -> BrowserTab {
-  tab = open_tab("/")
+  tab = open_save(save)
   tab.set_frame_rate(4)
-  tab.store(:local, "progress", save, is_heard: false)
-  tab.reload()
   for step in steps { take_step(tab, step) }
   tab
 }
 
 fn expect_no_stray_key_to_count(tab: BrowserTab) {
-  before = tab.stored(:local, "progress")
+  before = saved_text(tab)
   for key in ["enter", "space", "enter"] {
     tab.press(key)
-    expect tab.stored(:local, "progress") == before and tab.count(css("dialog")) == 0
+    expect saved_text(tab) == before and tab.count(css("dialog")) == 0
     expect tab.is_visible("Call the inspector")
     wait(150ms)
   }
@@ -144,8 +144,7 @@ test "however a failed report closes or a tower starts, Enter and Space then do 
 
 test "the same holds in the street that opens after a tower with no next one" {
   set_time_limit(120s)
-  var game = Game.surprise(4, 1)
-  game.rearrange(Assembly(game.puzzle.solution))
+  game = solved(Game.surprise(4, 1))
   steps = passed + [:press("enter"), :focus("The Bobbin"), :press("enter")]
   expect_no_stray_key_to_count(after_steps(save_of(game), steps))
 }

@@ -1,16 +1,12 @@
 // These mix hints with the player's other steps, and check where they lead and what they cost.
 import test_tabs { BrowserTab, css, open_blank_tab }
-import ./game { Game }
-import ./player { choose_folly, figures, floor_order, solved_save, stranded_names }
-import ./progress { Progress }
+import ./player {
+  choose_folly, figures, floor_order, open_save, saved_game, solved_save, stranded_names,
+}
 
 with test_tabs
 
 type Step = hint | switch | mirror | undo | redo | reload
-
-fn saved_game(tab: BrowserTab) -> Game {
-  Progress.read(tab.stored(:local, "progress") else "")?.game else panic("nothing is saved")
-}
 
 fn undo_and_redo(tab: BrowserTab) -> (Bool, Bool) {
   (tab.is_enabled("Undo"), tab.is_enabled("Redo"))
@@ -33,9 +29,7 @@ fn hint_helps(tab: BrowserTab) -> Bool {
 test "Took no hints is kept just until a hint helps, whatever comes before and after" {
   set_time_limit(120s)
   (first, second) = (Step.all[each(0..Step.all.size)], Step.all[each(0..Step.all.size)])
-  tab = open_blank_tab()
-  tab.store(:local, "progress", solved_save(1))
-  tab.visit("/")
+  tab = open_save(solved_save(1))
   var was_helped = false
   for step in [first, second, :hint, :undo, :reload] {
     match step {
@@ -55,9 +49,7 @@ test "Took no hints is kept just until a hint helps, whatever comes before and a
 const three_solutions: [u8] = embed "golden/three_solutions.json"
 
 fn with_plum_first() -> BrowserTab {
-  tab = open_blank_tab()
-  tab.store(:local, "progress", three_solutions.utf8_lossy())
-  tab.visit("/")
+  tab = open_save(three_solutions.utf8_lossy())
   for step in ["Move Plum down", "Move Plum down", "Mirror Plum", "Turn Plum clockwise"] {
     tab.click(step)
   }

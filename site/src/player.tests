@@ -13,7 +13,7 @@
 // Teal belongs straight above the lobby. Coral goes on top, mirrored and then turned
 // counterclockwise.
 import json
-import test_tabs { BrowserTab, css }
+import test_tabs { BrowserTab, css, open_blank_tab }
 import ./game { Game }
 import ./progress { Progress }
 import ./rules/assembly { Assembly }
@@ -53,6 +53,18 @@ pub fn choose_folly(tab: BrowserTab) {
   tab.click("Escher's Folly")
 }
 
+// Calls the inspector, and goes straight to the report.
+pub fn inspect(tab: BrowserTab) {
+  tab.click("Call the inspector")
+  tab.click("Skip to the verdict")
+}
+
+// The game with its floors laid as in its own solution, which counts as this many moves.
+pub fn solved(take game: Game, moves: Int = 1) -> Game {
+  for _ in 0..moves { game.rearrange(Assembly(game.puzzle.solution)) }
+  game
+}
+
 pub fn save_of(game: Game, shows_stranded: Bool = true) -> Text {
   var kept = Progress()
   kept.show_stranded(shows_stranded)
@@ -61,16 +73,31 @@ pub fn save_of(game: Game, shows_stranded: Bool = true) -> Text {
 }
 
 // The Gatehouse, solved by eye in this many moves.
-pub fn solved_save(moves: Int) -> Text {
-  var kept = Progress(), solved = Game(0)
-  for _ in 0..moves { solved.rearrange(Assembly(solved.puzzle.solution)) }
-  kept.show_stranded(false)
-  kept.take_note(solved)
-  json.encode(kept)
+pub fn solved_save(moves: Int) -> Text { save_of(solved(Game(0), moves), shows_stranded: false) }
+
+pub fn saved_text(tab: BrowserTab) -> Text? { tab.stored(:local, "progress") }
+
+// This fails on a save that the page would have to mend.
+pub fn saved_game(tab: BrowserTab) -> Game {
+  json.decode<Progress>(saved_text(tab) else panic("nothing is saved")).game
 }
 
-// Calls the inspector, and goes straight to the report.
-pub fn inspect(tab: BrowserTab) {
-  tab.click("Call the inspector")
-  tab.click("Skip to the verdict")
+// The tab hears of this as another tab's save, unless it's told nothing, as a frozen one is.
+pub fn store_save(tab: BrowserTab, save: Text?, is_heard: Bool = true) {
+  tab.store(:local, "progress", save, is_heard)
+}
+
+pub fn open_save(save: Str) -> BrowserTab {
+  tab = open_blank_tab()
+  store_save(tab, Text(save))
+  tab.visit("/")
+  tab
+}
+
+// Changes some text in the save, as a person might by hand, and reloads the page.
+pub fn edit_save(tab: BrowserTab, from: Str, to: Str) {
+  save = saved_text(tab) else panic("nothing is saved")
+  expect save.contains(from)
+  store_save(tab, save.replace(from, to))
+  tab.reload()
 }

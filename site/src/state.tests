@@ -1,7 +1,7 @@
 import test_tabs { BrowserTab, css, open_tab, role, wait }
 import ./player {
-  bolts, figures, floor_order, free_names, inspect, solve_gatehouse, solved_save, stars_of,
-  stranded_names,
+  bolts, edit_save, figures, floor_order, free_names, inspect, open_save, saved_text,
+  solve_gatehouse, solved_save, stars_of, store_save, stranded_names,
 }
 
 with test_tabs
@@ -38,7 +38,7 @@ test "a floor that's added in another tab shows here, and can't be undone away" 
 
 // Gives the tab a save without telling it, as happens to a tab that's frozen.
 fn save_unheard(tab: BrowserTab, from: BrowserTab) {
-  tab.store(:local, "progress", from.stored(:local, "progress"), is_heard: false)
+  store_save(tab, saved_text(from), is_heard: false)
 }
 
 test "a tab that missed a failed inspection catches up, and doesn't take the new floor away" {
@@ -50,7 +50,7 @@ test "a tab that missed a failed inspection catches up, and doesn't take the new
     "Bolt Teal to Coral",
   ]
   for button in buttons {
-    here.store(:local, "progress", none)
+    store_save(here, none)
     for step in ["Mirror Teal", "Mirror Teal", "Undo"] { here.click(step) }
     expect figures(here) == ["3 floors", "3 moves"]
 
@@ -77,7 +77,7 @@ const screens: List<List<Text>> = [
 ]
 
 fn show_screen(tab: BrowserTab, steps: [Text]) {
-  tab.store(:local, "progress", solved_save(1), is_heard: false)
+  store_save(tab, solved_save(1), is_heard: false)
   tab.store(:local, "view", none, is_heard: false)
   tab.reload()
   for step in steps { tab.click(step) }
@@ -102,9 +102,9 @@ test "no control on any screen changes a save that its tab has missed" {
   var culprits = List<Text>()
   for control in controls {
     show_screen(tab, steps)
-    tab.store(:local, "progress", missed, is_heard: false)
+    store_save(tab, missed, is_heard: false)
     tab.click(control)
-    if tab.stored(:local, "progress") != missed { culprits.push(control) }
+    if saved_text(tab) != missed { culprits.push(control) }
   }
 
   expect culprits == []
@@ -180,10 +180,7 @@ test "a tab that missed the list being shown doesn't spend the star on its first
 test "a save that claims a certificate it hasn't earned is ignored" {
   tab = open_tab("/")
   tab.click("Mirror Teal")
-  text = tab.stored(:local, "progress") else ""
-  expect text.contains(`"is_passed":false`)
-  tab.store(:local, "progress", text.replace(`"is_passed":false`, `"is_passed":true`))
-  tab.reload()
+  edit_save(tab, `"is_passed":false`, `"is_passed":true`)
   expect figures(tab) == ["3 floors", "0 moves"] and tab.is_visible("Call the inspector")
 }
 
@@ -192,9 +189,7 @@ test "a saved game that can't be read doesn't take the stars with it" {
   solve_gatehouse(tab)
   inspect(tab)
   for step in ["Next tower", "Solve by eye"] { tab.click(step) }
-  text = tab.stored(:local, "progress") else ""
-  tab.store(:local, "progress", text.replace(`"is_passed":false`, `"is_passed":true`))
-  tab.reload()
+  edit_save(tab, `"is_passed":false`, `"is_passed":true`)
   tab.click("Mirror Teal")
   tab.reload()
   expect tab.is_visible("The Gatehouse") and figures(tab) == ["3 floors", "1 move"]
@@ -210,10 +205,7 @@ fn reload_with_stars(tab: BrowserTab, list: Str) {
   solve_gatehouse(tab)
   inspect(tab)
   for step in ["Next tower", "Mirror Coral"] { tab.click(step) }
-  (text, earned) = (tab.stored(:local, "progress") else "", `[{"number":0,"stars":3}]`)
-  expect text.contains(earned)
-  tab.store(:local, "progress", text.replace(earned, list))
-  tab.reload()
+  edit_save(tab, `[{"number":0,"stars":3}]`, list)
 }
 
 test "bad entries among the saved stars are dropped, and all the rest is kept" {
@@ -248,9 +240,7 @@ test "saved stars that aren't a list don't take the game or the switch with them
 test "a save in which Esme has Dev's id is ignored" {
   tab = open_tab("/")
   tab.click("Mirror Teal")
-  text = tab.stored(:local, "progress") else ""
-  tab.store(:local, "progress", text.replace(`"id":4,"home"`, `"id":3,"home"`))
-  tab.reload()
+  edit_save(tab, `"id":4,"home"`, `"id":3,"home"`)
   expect figures(tab) == ["3 floors", "0 moves"]
   expect stranded_names(tab) == ["Ada", "Cleo", "Dev", "Esme"]
 }
@@ -258,9 +248,7 @@ test "a save in which Esme has Dev's id is ignored" {
 test "a new floor's tenants get names of their own, even if a save has skipped one" {
   tab = open_tab("/")
   tab.click("Mirror Teal")
-  text = tab.stored(:local, "progress") else ""
-  tab.store(:local, "progress", text.replace(`"id":4,"home"`, `"id":5,"home"`))
-  tab.reload()
+  edit_save(tab, `"id":4,"home"`, `"id":5,"home"`)
   inspect(tab)
   tab.click("Back to work")
   names = (stranded_names(tab) + free_names(tab)).sorted()
@@ -274,18 +262,14 @@ test "a save whose moves or ids can't be counted any higher is ignored" {
   )
   tab = open_tab("/")
   tab.click("Mirror Teal")
-  text = tab.stored(:local, "progress") else ""
-  tab.store(:local, "progress", text.replace(sound, highest))
-  tab.reload()
+  edit_save(tab, sound, highest)
   tab.click("Mirror Coral")
   inspect(tab)
   expect tab.is_visible("Failed") and figures(tab) == ["3 floors", "1 move"]
 }
 
 test "a save from the first version of the page is still read" {
-  tab = open_tab("/")
-  tab.store(:local, "progress", first_version_save.utf8())
-  tab.reload()
+  tab = open_save(first_version_save.utf8_lossy())
   expect figures(tab) == ["4 floors", "2 moves"] and floor_order(tab).size == 4
   expect stranded_names(tab) == ["Ada", "Dev", "Finn", "Hana", "Ivo"] and bolts(tab) == []
   tab.click("All towers")

@@ -1,11 +1,9 @@
 // These swap floors in Plans.
-import json
 import test_tabs { BrowserTab, css, open_tab, role, wait }
 import ./player {
-  bolts, choose_folly, figures, floor_order, free_names, inspect, plans, stranded_names,
+  bolts, choose_folly, figures, floor_order, free_names, inspect, plans, saved_game, saved_text,
+  store_save, stranded_names,
 }
-import ./progress { Progress }
-import ./rules/assembly { Assembly }
 
 with test_tabs
 
@@ -21,11 +19,6 @@ fn chosen(tab: BrowserTab) -> Text { tab.texts(css(".chosen h2")).join(" ") }
 // The floors whose swap buttons can be pressed.
 fn swappable(tab: BrowserTab) -> List<Text> {
   tab.texts(css(".sheet:has([aria-label^='Swap']:enabled) h2"))
-}
-
-// The saved floors, with their levels and poses, and the bolts.
-fn saved_tower(tab: BrowserTab) -> Assembly {
-  json.decode<Progress>(tab.stored(:local, "progress") else "").game.assembly()
 }
 
 test "each floor in turn is swapped in at one level, and the order is saved" {
@@ -51,9 +44,9 @@ test "each floor in turn is swapped in at one level, and the order is saved" {
 test "Undo and Redo each take one swap" {
   set_time_limit(120s)
   tab = folly_on_board()
-  began = saved_tower(tab)
+  began = saved_game(tab).assembly()
   for step in ["Swap Rose with Coral", "Swap Sky with Rose", "Undo", "Undo"] { tab.click(step) }
-  expect plans(tab) == "Lobby Coral Teal Plum Moss Sky Rose" and saved_tower(tab) == began
+  expect plans(tab) == "Lobby Coral Teal Plum Moss Sky Rose" and saved_game(tab).assembly() == began
   expect figures(tab)[1] == "4 moves" and free_names(tab) == ["Dev"] and tab.is_disabled("Undo")
   tab.click("Redo")
   expect plans(tab) == "Lobby Rose Teal Plum Moss Sky Coral" and figures(tab)[1] == "5 moves"
@@ -63,13 +56,13 @@ test "a swap keeps poses and bolts, and Undo gives back exactly the tower before
   set_time_limit(120s)
   tab = folly_on_board()
   for step in ["Bolt Moss to Plum", "Mirror Rose", "Turn Coral clockwise"] { tab.click(step) }
-  before = saved_tower(tab)
+  before = saved_game(tab).assembly()
   tab.click("Swap Rose with Coral")
-  expect saved_tower(tab).tower.stack
+  expect saved_game(tab).assembly().tower.stack
     == [0, 6, 2, 3, 4, 5, 1].map(level => before.tower.stack[level])
   expect bolts(tab) == ["Moss from Plum"]
   tab.click("Undo")
-  expect saved_tower(tab) == before
+  expect saved_game(tab).assembly() == before
 }
 
 test "a swap by eye costs no star, and none can be made after the pass" {
@@ -162,9 +155,9 @@ test "a swap in a tab that has missed a save only brings it up to date" {
   (here, there) = (open_tab("/"), open_tab("/", browser: "another"))
   here.click("Plans")
   there.click("Bolt Teal to Coral")
-  missed = there.stored(:local, "progress")
-  here.store(:local, "progress", missed, is_heard: false)
+  missed = saved_text(there)
+  store_save(here, missed, is_heard: false)
   here.click("Swap Teal with Coral")
-  expect here.stored(:local, "progress") == missed
+  expect saved_text(here) == missed
   expect plans(here) == "Lobby Coral Teal" and bolts(here) == ["Teal from Coral"]
 }

@@ -1,14 +1,14 @@
 // These play a tower of twelve floors on the page and on paper, and compare the two on every floor.
 // That's tall enough for the names of both the floors and the tenants to run out.
-import json
-import test_tabs { BrowserTab, css, open_blank_tab, role, wait }
+import test_tabs { BrowserTab, css, role, wait }
 import ./bundles { Bundles }
 import ./game { Game }
 import ./names { floor_name, tenant_name }
 import ./paper { Layer, Place, flipped, on_paper, sheet_of, survey, tenants_in, turned }
 import ./picture/camera { middle_of, project }
-import ./player { bolts, floor_order, free_names, inspect, stranded_names }
-import ./progress { Progress }
+import ./player {
+  bolts, floor_order, free_names, inspect, open_save, save_of, saved_game, solved, stranded_names,
+}
 import ./rules/assembly { Assembly }
 import ./rules/grid
 
@@ -23,11 +23,7 @@ fn tall_game() -> Game {
 }
 
 fn open_game(game: Game) -> BrowserTab {
-  var progress = Progress()
-  progress.take_note(game)
-  tab = open_blank_tab()
-  tab.store(:local, "progress", json.encode(progress))
-  tab.visit("/")
+  tab = open_save(save_of(game))
   tab.set_frame_rate(4)
   tab
 }
@@ -107,16 +103,10 @@ test "a tall tower matches the paper one after each hint, until it's solved" {
   expect tab.is_visible("Nobody. Call the inspector!")
 }
 
-fn solved_tall_game() -> Game {
-  var game = tall_game()
-  game.rearrange(Assembly(game.puzzle.solution))
-  game
-}
-
 // Going down from the top leaves the floors below each move with their ways out.
 test "a tall tower matches the paper one after a move at each level" {
   set_time_limit(120s)
-  game = solved_tall_game()
+  game = solved(tall_game())
   tab = open_game(game)
   var layers = on_paper(game.puzzle.tower)
   for level in reverse 1..height {
@@ -151,7 +141,7 @@ test "a tall tower matches the paper one after a move at each level" {
 
 test "a floor of a tall tower is dropped at the level that it's carried to" {
   set_time_limit(120s)
-  game = solved_tall_game()
+  game = solved(tall_game())
   tab = open_game(game)
   var layers = on_paper(game.puzzle.tower)
   tab.press_in("Move {floor_name(layers[9].id)}", "space")
@@ -215,7 +205,7 @@ fn expect_plan(tab: BrowserTab, plan: Str, places: [Place], level: Int) {
 
 test "the plan of each floor matches the paper one" {
   set_time_limit(120s)
-  game = each(tall_game(), solved_tall_game())
+  game = each(tall_game(), solved(tall_game()))
   tab = open_game(game)
   layers = on_paper(game.puzzle.tower)
   places = places_in(layers)
@@ -250,7 +240,7 @@ fn expect_both_views_to_match(tab: BrowserTab, model: Bundles) {
 
 test "both views of a tall tower match the paper one, as its blocks are moved and broken up" {
   set_time_limit(180s)
-  game = solved_tall_game()
+  game = solved(tall_game())
   tab = open_game(game)
   var model = Bundles(game.puzzle.tower)
   ids = model.layers().map(layer => layer.id)
@@ -283,7 +273,7 @@ test "both views of a tall tower match the paper one, as its blocks are moved an
 
 test "both views of a tall tower match the paper one after swaps, near and far" {
   set_time_limit(180s)
-  game = solved_tall_game()
+  game = solved(tall_game())
   tab = open_game(game)
   var model = Bundles(game.puzzle.tower)
   ids = model.layers().map(layer => layer.id)
@@ -301,7 +291,7 @@ test "both views of a tall tower match the paper one after swaps, near and far" 
 
 // With its top floor turned, some of its tenants can get out and some can't.
 fn nearly_solved_game() -> Game {
-  var game = solved_tall_game()
+  var game = solved(tall_game())
   var tower = copy game.puzzle.tower
   tower.twist(height - 1, grid.clockwise)
   game.rearrange(Assembly(tower))
@@ -354,10 +344,10 @@ test "a tall tower fails for just those who are stranded, and gets one more floo
   expect tab.count(css(".crowd .stranded")) == stranded.size
 
   tab.click("Back to work")
-  saved = json.decode<Progress>(tab.stored(:local, "progress") else "")
-  layers.push(Layer { id: height, sheet: sheet_of(saved.game.puzzle.tower.plans[height]) })
+  saved = saved_game(tab)
+  layers.push(Layer { id: height, sheet: sheet_of(saved.puzzle.tower.plans[height]) })
   expect_page_to_match(tab, layers)
-  expect places_in(on_paper(saved.game.puzzle.solution)).all(it => it.has_way_out)
+  expect places_in(on_paper(saved.puzzle.solution)).all(it => it.has_way_out)
 }
 
 test "working by eye gives nothing away on any floor" {

@@ -1,8 +1,8 @@
 import codec
-import test_tabs { BoundingBox, BrowserTab, css, open_blank_tab, open_tab, role, wait }
+import test_tabs { BoundingBox, BrowserTab, css, open_tab, role, wait }
 import ../game { Game }
 import ../paper { Place, on_paper, survey }
-import ../player { floor_order, inspect, save_of, solve_gatehouse }
+import ../player { floor_order, inspect, open_save, save_of, solve_gatehouse }
 
 with test_tabs
 
@@ -204,10 +204,8 @@ test "in random towers, no cross on any plan overlaps a stair, or is left out to
   set_time_limit(120s)
   (seed, width) = each((1, 1280), (2, 1280), (3, 768), (4, 390), (5, 340))
   game = Game.surprise(8, seed)
-  tab = open_blank_tab()
+  tab = open_save(save_of(game))
   tab.resize(width, 800)
-  tab.store(:local, "progress", save_of(game))
-  tab.visit("/")
   tab.click("Plans")
   layers = on_paper(game.puzzle.tower)
   places = survey(layers.map(layer => layer.sheet))

@@ -1,6 +1,7 @@
 import test_tabs { BrowserTab, css, open_blank_tab, open_tab, role, wait }
 import ../player {
-  bolts, choose_folly, figures, floor_order, inspect, plans, solve_gatehouse, stranded_names,
+  bolts, choose_folly, figures, floor_order, inspect, plans, saved_text, solve_gatehouse,
+  stranded_names,
 }
 
 with test_tabs
@@ -138,11 +139,11 @@ test "switching changes nothing in the game, in this tab or another" {
   (here, there) = (open_tab("/"), open_tab("/"))
   for step in ["Mirror Teal", "Hint"] { here.click(step) }
   wait(1s)
-  saved = here.stored(:local, "progress")
+  saved = saved_text(here)
   for (tab, view) in [(here, "Plans"), (there, "Stack"), (there, "Plans")] {
     tab.click(view)
     wait(1s)
-    expect pressed(here) == [view] and here.stored(:local, "progress") == saved
+    expect pressed(here) == [view] and saved_text(here) == saved
     expect here.is_enabled("Undo") and here.is_visible("Teal goes above Lobby, this way round.")
   }
 }

@@ -1,7 +1,7 @@
 import json
-import test_tabs { BrowserTab, css, open_blank_tab, open_tab }
+import test_tabs { BrowserTab, css, open_tab }
 import ../design/commissions { commissions }
-import ../player { figures, inspect, solve_gatehouse }
+import ../player { figures, inspect, open_save, solve_gatehouse }
 
 with test_tabs
 
@@ -91,9 +91,7 @@ test "whatever stars a tower has, a screen reader is told what its picture shows
     }
   }
 
-  tab = open_blank_tab()
-  tab.store(:local, "progress", `{"records":` + json.raw_list(entries) + "}")
-  tab.visit("/")
+  tab = open_save(`{"records":` + json.raw_list(entries) + "}")
   tab.click("All towers")
   for number, (best, ending) in street {
     lot = ".picker li:nth-child({number + 1}) .lot"

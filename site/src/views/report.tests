@@ -1,8 +1,10 @@
 import sim { always }
 import test_tabs { BrowserTab, css, open_tab, wait }
 import ../game { Game }
-import ../player { figures, inspect, save_of, solve_gatehouse, solved_save, stars_of }
-import ../rules/assembly { Assembly }
+import ../player {
+  figures, inspect, open_save, save_of, saved_text, solve_gatehouse, solved, solved_save, stars_of,
+  store_save,
+}
 
 with test_tabs
 
@@ -56,12 +58,8 @@ test "behind a certificate, the main button offers the next tower" {
 }
 
 fn call_inspector(passes: Bool) -> BrowserTab {
-  tab = open_page()
-  if passes {
-    tab.store(:local, "progress", solved_save(1))
-    tab.reload()
-  }
-
+  tab = if passes { open_save(solved_save(1)) } else { open_tab("/") }
+  tab.set_frame_rate(4)
   tab.click("Call the inspector")
   tab
 }
@@ -75,7 +73,7 @@ test "whenever a sheet is opened, and for however long, the report comes once, a
   (passes, way) = (each(true, false), each("All towers", "How to play", "?"))
   (opens_after, stays_for) = each((0s, 500ms), (0s, 24h), (1s, 1m))
   tab = call_inspector(passes)
-  verdict = tab.stored(:local, "progress")
+  verdict = saved_text(tab)
   always(
     () => is_report_alone(tab),
     () => {
@@ -93,7 +91,7 @@ test "whenever a sheet is opened, and for however long, the report comes once, a
       wait(1m)
     },
   )
-  expect sheets(tab) == [] and tab.stored(:local, "progress") == verdict
+  expect sheets(tab) == [] and saved_text(tab) == verdict
   expect figures(tab)[0] == (if passes { "3 floors" } else { "4 floors" })
 }
 
@@ -154,9 +152,8 @@ test "whichever stars a pass earns, a screen reader is told what the certificate
   var game = Game(0)
   if not first_time { game.inspect(1) }
   if not unaided { _ = game.take_hint(false) }
-  game.rearrange(Assembly(game.puzzle.solution))
   tab = open_page()
-  tab.store(:local, "progress", save_of(game, shows_stranded: not by_eye))
+  store_save(tab, save_of(solved(game), shows_stranded: not by_eye))
   inspect(tab)
   for at, is_earned in [first_time, unaided, by_eye] {
     (line, label) = (".report li:nth-child({at + 1})", Merit.all[at].label)

@@ -1,5 +1,5 @@
 import test_tabs { BrowserTab, css, open_tab, role, wait }
-import ../player { figures, floor_order, solve_gatehouse }
+import ../player { figures, floor_order, saved_text, solve_gatehouse }
 
 with test_tabs
 
@@ -126,7 +126,7 @@ test "on any of a floor's buttons, a click that slips does just what a steady on
     label = buttons_of(steady, id)[at]
     if steady.is_enabled(role(:button, label)) { steady.click(role(:button, label)) }
     slip_on(slipping, label)
-    expect slipping.stored(:local, "progress") == steady.stored(:local, "progress")
+    expect saved_text(slipping) == saved_text(steady)
   }
 }
 
@@ -134,7 +134,7 @@ test "no press that begins on a floor's button drags the floor, even if the butt
   set_time_limit(120s)
   (id, by_finger) = (each(1, 4), each(false, true))
   tab = open_barley_twist("tab")
-  saved = tab.stored(:local, "progress")
+  saved = saved_text(tab)
   expect buttons_of(tab, id).any(label => tab.is_disabled(label))
   for button in buttons_of(tab, id) {
     (x, y) = middle_of(tab, button)
@@ -149,7 +149,7 @@ test "no press that begins on a floor's button drags the floor, even if the butt
     wait(1s)
     expect (button, tab.count(css(".lifted"))) == (button, 0)
     if by_finger { tab.cancel_touch() } else { tab.pointer_up() }
-    expect tab.stored(:local, "progress") == saved
+    expect saved_text(tab) == saved
   }
 }
 
