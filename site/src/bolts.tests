@@ -2,18 +2,10 @@
 import json
 import test_tabs { BrowserTab, css, open_tab, role, wait }
 import ./player {
-  bolts, choose_folly, edit_save, figures, floor_order, inspect, saved_game, solve_gatehouse,
+  bolts, chosen, edit_save, figures, ground_up, inspect, open_folly, saved_game, solve_gatehouse,
 }
 
 with test_tabs
-
-fn ground_up(tab: BrowserTab) -> Text { floor_order(tab).reversed().join(" ") }
-
-fn open_folly() -> BrowserTab {
-  tab = open_tab("/")
-  choose_folly(tab)
-  tab
-}
 
 // Lets go at this share of the way down another floor's picture.
 fn drag(tab: BrowserTab, floor: Str, onto: Str, share: F64) {
@@ -61,7 +53,7 @@ test "the floor that a block is dragged by is the one that's then chosen" {
   tab.resize(1280, 1200)
   for step in ["Bolt Teal to Coral", "Mirror Rose"] { tab.click(step) }
   drag(tab, floor, onto: "Rose", share: 0.1)
-  expect figures(tab)[1] == "3 moves" and tab.texts(css(".chosen h2")) == [floor]
+  expect figures(tab)[1] == "3 moves" and chosen(tab) == floor
 }
 
 test "the lobby's block can't be dragged, or passed by a drag" {

@@ -4,7 +4,7 @@ import test_tabs { css }
 import ./game { Game }
 import ./progress { Progress }
 import ./rules/grid
-import ./player { open_save, saved_text, solved }
+import ./player { open_save, saved_text, solved, tower_name }
 
 // The first tower has three stars, the second has two, and the third is being solved by eye.
 fn played() -> Progress {
@@ -135,7 +135,7 @@ test "the page drops every kind of bad entry too, and saves the rest" with test_
   list = "[{first},{bad_entries.join(",")},{last}]"
   tab = open_save(save_with_parts(json.encode(Game(2)), list, "false"))
   tab.click("Mirror Teal")
-  expect tab.texts(css(".desk h2")) == ["Corkscrew Court"] and tab.is_checked("Solve by eye")
+  expect tower_name(tab) == "Corkscrew Court" and tab.is_checked("Solve by eye")
   saved = saved_text(tab) else ""
   expect saved.contains(`"records":[{"number":0,"stars":3},{"number":11,"stars":0}]`)
 }

@@ -2,8 +2,8 @@
 import test_tabs { BrowserTab, css, open_tab, role, wait }
 import ./game { Game }
 import ./player {
-  figures, inspect, open_save, save_of, saved_text, solve_gatehouse, solved, solved_save,
-  store_save,
+  chosen, figures, inspect, open_save, save_of, saved_text, solve_gatehouse, solved, solved_save,
+  store_save, tower_name,
 }
 
 with test_tabs
@@ -38,7 +38,7 @@ test "Enter twice at a failed report only closes it, and the other keys work at 
   }
 
   tab.press("m")
-  expect tab.texts(css(".chosen h2")) == ["Plum"] and figures(tab) == ["4 floors", "1 move"]
+  expect chosen(tab) == "Plum" and figures(tab) == ["4 floors", "1 move"]
   tab_to(tab, "Call the inspector")
   tab.press("enter")
   expect tab.is_visible("Skip to the verdict")
@@ -52,7 +52,7 @@ test "Enter twice on Next tower only opens it" {
   inspect(tab)
   if admires { tab.click("Admire it") }
   press_twice(tab, "enter")
-  expect tab.texts(css(".desk h2")) == ["Pepper Mill"] and tab.is_visible("Call the inspector")
+  expect tower_name(tab) == "Pepper Mill" and tab.is_visible("Call the inspector")
   tab.reload()
   expect figures(tab) == ["3 floors", "0 moves"]
 }

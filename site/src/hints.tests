@@ -1,7 +1,7 @@
 // These mix hints with the player's other steps, and check where they lead and what they cost.
-import test_tabs { BrowserTab, css, open_blank_tab }
+import test_tabs { BrowserTab, css }
 import ./player {
-  choose_folly, figures, floor_order, open_save, saved_game, solved_save, stranded_names,
+  figures, ground_up, open_folly, open_save, saved_game, solved_save, stranded_names,
 }
 
 with test_tabs
@@ -67,11 +67,11 @@ test "one turn from a pass, a hint makes that turn, though the game holds anothe
     "Turn Coral counterclockwise",
   ]
   for step in steps { tab.click(step) }
-  expect floor_order(tab) == ["Coral", "Teal", "Plum", "Lobby"]
+  expect ground_up(tab) == "Lobby Plum Teal Coral"
   expect stranded_names(tab) == ["Cleo", "Dev"]
   tab.click("Hint")
   expect tab.texts(css(".advice")) == ["Coral goes above Teal, this way round."]
-  expect floor_order(tab) == ["Coral", "Teal", "Plum", "Lobby"]
+  expect ground_up(tab) == "Lobby Plum Teal Coral"
   expect tab.texts(css(".tally strong")) == ["9 of 9"] and figures(tab)[1] == "9 moves"
   tab.click("Undo")
   expect stranded_names(tab) == ["Cleo", "Dev"]
@@ -92,9 +92,7 @@ test "two hints from a pass, two hints get there, even with a reload between the
 
 test "in a tower with one solution, hints go up from the ground" {
   set_time_limit(120s)
-  tab = open_blank_tab()
-  tab.visit("/")
-  choose_folly(tab)
+  tab = open_folly()
   for name in ["Teal", "Sky", "Moss", "Rose", "Plum"] {
     tab.click("Hint")
     expect tab.texts(css(".advice"))[0].starts_with("{name} goes above ")

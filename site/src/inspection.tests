@@ -1,5 +1,5 @@
 import test_tabs { BrowserTab, css, open_tab, wait }
-import ./player { figures, floor_order, inspect, solve_gatehouse, stranded_names }
+import ./player { figures, ground_up, inspect, solve_gatehouse, stranded_names }
 
 with test_tabs
 
@@ -48,10 +48,10 @@ test "a failed inspection names the stranded, and then adds a floor on top" {
   expect tab.texts(css(".names")) == ["Ada, Bo, Cleo, Dev"]
   expect tab.count(css(".outside")) == 1 and tab.count(css(".crowd .stranded")) == 4
   expect tab.has_text(css(".order"), "named Plum.")
-  expect floor_order(tab) == ["Coral", "Teal", "Lobby"]
+  expect ground_up(tab) == "Lobby Teal Coral"
 
   tab.click("Back to work")
-  expect floor_order(tab) == ["Plum", "Coral", "Teal", "Lobby"]
+  expect ground_up(tab) == "Lobby Teal Coral Plum"
   expect figures(tab) == ["4 floors", "1 move"]
   expect stranded_names(tab).has("Finn") and tab.is_disabled("Undo")
 }
@@ -71,7 +71,7 @@ test "a double click calls the inspector once, and doesn't skip the walk" {
   tab.click("Skip to the verdict")
   expect tab.is_visible("Failed")
   tab.press("escape")
-  expect floor_order(tab).size == 4
+  expect ground_up(tab) == "Lobby Coral Teal Plum"
 }
 
 test "holding Enter calls the inspector once" {
@@ -82,7 +82,7 @@ test "holding Enter calls the inspector once" {
   tab.key_up("enter")
   tab.click("Skip to the verdict")
   tab.click("Back to work")
-  expect floor_order(tab).size == 4
+  expect ground_up(tab) == "Lobby Coral Teal Plum"
 }
 
 test "Bo ends up on the pavement, and Ada at the wall that's nearest the door" {

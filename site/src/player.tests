@@ -13,16 +13,23 @@
 // Teal belongs straight above the lobby. Coral goes on top, mirrored and then turned
 // counterclockwise.
 import json
-import test_tabs { BrowserTab, css, open_blank_tab }
+import test_tabs { BrowserTab, css, open_blank_tab, open_tab }
 import ./game { Game }
 import ./progress { Progress }
 import ./rules/assembly { Assembly }
+import ./viewpoint { Viewpoint }
 
-// From the top down, as they're shown.
-pub fn floor_order(tab: BrowserTab) -> List<Text> { tab.texts(css(".storey h2")) }
+// The floors' names in one view, as "Lobby Coral Teal". It's empty while the other view is shown.
+pub fn ground_up(tab: BrowserTab, shown: Viewpoint = :stack) -> Text {
+  match shown {
+    :stack => tab.texts(css(".storey h2")).reversed().join(" ")
+    :plans => tab.texts(css(".board h2")).join(" ")
+  }
+}
 
-// The names on the board, which there are none of in the stack.
-pub fn plans(tab: BrowserTab) -> Text { tab.texts(css(".board h2")).join(" ") }
+pub fn chosen(tab: BrowserTab) -> Text { tab.texts(css(".chosen h2")).join(" ") }
+
+pub fn tower_name(tab: BrowserTab) -> Text { tab.texts(css(".desk h2")).join(" ") }
 
 // The bolts that are in, by their buttons and in the page's order, as "Teal from Coral".
 pub fn bolts(tab: BrowserTab) -> List<Text> {
@@ -48,9 +55,13 @@ pub fn solve_gatehouse(tab: BrowserTab) {
   tab.click("Turn Coral counterclockwise")
 }
 
-pub fn choose_folly(tab: BrowserTab) {
+// From the ground up, its floors are Lobby, Coral, Teal, Plum, Moss, Sky and Rose.
+pub fn open_folly(shown: Viewpoint = :stack) -> BrowserTab {
+  tab = open_tab("/")
   tab.click("All towers")
   tab.click("Escher's Folly")
+  if shown == :plans { tab.click("Plans") }
+  tab
 }
 
 // Calls the inspector, and goes straight to the report.

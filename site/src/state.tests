@@ -1,7 +1,7 @@
 import test_tabs { BrowserTab, css, open_tab, role, wait }
 import ./player {
-  bolts, edit_save, figures, floor_order, free_names, inspect, open_save, saved_text,
-  solve_gatehouse, solved_save, stars_of, store_save, stranded_names,
+  bolts, edit_save, figures, free_names, ground_up, inspect, open_save, saved_text, solve_gatehouse,
+  solved_save, stars_of, store_save, stranded_names, tower_name,
 }
 
 with test_tabs
@@ -20,7 +20,7 @@ test "reloading during the walk doesn't escape the new floor" {
   tab = open_tab("/")
   tab.click("Call the inspector")
   tab.reload()
-  expect floor_order(tab) == ["Plum", "Teal", "Coral", "Lobby"]
+  expect ground_up(tab) == "Lobby Coral Teal Plum"
 }
 
 test "a floor that's added in another tab shows here, and can't be undone away" {
@@ -33,7 +33,7 @@ test "a floor that's added in another tab shows here, and can't be undone away" 
 
   here.click("Move Plum down")
   wait(1s)
-  expect floor_order(there) == ["Teal", "Plum", "Coral", "Lobby"] and not there.is_visible("Failed")
+  expect ground_up(there) == "Lobby Coral Plum Teal" and not there.is_visible("Failed")
 }
 
 // Gives the tab a save without telling it, as happens to a tab that's frozen.
@@ -211,7 +211,7 @@ fn reload_with_stars(tab: BrowserTab, list: Str) {
 test "bad entries among the saved stars are dropped, and all the rest is kept" {
   tab = open_tab("/")
   reload_with_stars(tab, `[{"number":0,"stars":3},{"number":12,"stars":2},{"number":4,"stars":99}]`)
-  expect tab.texts(css(".desk h2")) == ["Pepper Mill"] and figures(tab) == ["3 floors", "1 move"]
+  expect tower_name(tab) == "Pepper Mill" and figures(tab) == ["3 floors", "1 move"]
   expect tab.is_checked("Solve by eye")
   tab.click("All towers")
   expect tab.texts(css(".lot:has(.lit) .name")) == ["1. The Gatehouse"]
@@ -231,7 +231,7 @@ test "an entry of 99 stars doesn't light its tower" {
 test "saved stars that aren't a list don't take the game or the switch with them" {
   tab = open_tab("/")
   reload_with_stars(tab, "7")
-  expect tab.texts(css(".desk h2")) == ["Pepper Mill"] and figures(tab) == ["3 floors", "1 move"]
+  expect tower_name(tab) == "Pepper Mill" and figures(tab) == ["3 floors", "1 move"]
   expect tab.is_checked("Solve by eye")
   tab.click("All towers")
   expect tab.count(css(".lot")) == 12 and tab.count(css(".lot .lit, .lot .star")) == 0
@@ -270,7 +270,7 @@ test "a save whose moves or ids can't be counted any higher is ignored" {
 
 test "a save from the first version of the page is still read" {
   tab = open_save(first_version_save.utf8_lossy())
-  expect figures(tab) == ["4 floors", "2 moves"] and floor_order(tab).size == 4
+  expect figures(tab) == ["4 floors", "2 moves"] and ground_up(tab) == "Lobby Teal Coral Plum"
   expect stranded_names(tab) == ["Ada", "Dev", "Finn", "Hana", "Ivo"] and bolts(tab) == []
   tab.click("All towers")
   expect stars_of(tab, "The Gatehouse") == 2

@@ -1,20 +1,11 @@
 // These swap floors in Plans.
 import test_tabs { BrowserTab, css, open_tab, role, wait }
 import ./player {
-  bolts, choose_folly, figures, floor_order, free_names, inspect, plans, saved_game, saved_text,
+  bolts, chosen, figures, free_names, ground_up, inspect, open_folly, saved_game, saved_text,
   store_save, stranded_names,
 }
 
 with test_tabs
-
-fn folly_on_board() -> BrowserTab {
-  tab = open_tab("/")
-  choose_folly(tab)
-  tab.click("Plans")
-  tab
-}
-
-fn chosen(tab: BrowserTab) -> Text { tab.texts(css(".chosen h2")).join(" ") }
 
 // The floors whose swap buttons can be pressed.
 fn swappable(tab: BrowserTab) -> List<Text> {
@@ -23,38 +14,42 @@ fn swappable(tab: BrowserTab) -> List<Text> {
 
 test "each floor in turn is swapped in at one level, and the order is saved" {
   set_time_limit(120s)
-  tab = folly_on_board()
+  tab = open_folly(:plans)
   expect chosen(tab) == "Coral" and free_names(tab) == ["Dev"]
   tab.click("Swap Rose with Coral")
-  expect plans(tab) == "Lobby Rose Teal Plum Moss Sky Coral" and figures(tab)[1] == "1 move"
+  expect ground_up(tab, :plans) == "Lobby Rose Teal Plum Moss Sky Coral"
+    and figures(tab)[1] == "1 move"
   expect chosen(tab) == "Rose" and free_names(tab) == ["Finn", "Sami"]
   tab.click("Swap Sky with Rose")
   for _ in 0..2 {
-    expect plans(tab) == "Lobby Sky Teal Plum Moss Rose Coral" and figures(tab)[1] == "2 moves"
+    expect ground_up(tab, :plans) == "Lobby Sky Teal Plum Moss Rose Coral"
+      and figures(tab)[1] == "2 moves"
     expect stranded_names(tab).size == 19 and free_names(tab) == []
     tab.reload()
   }
 
   expect tab.count(css("[aria-label^='Swap']")) == 6
   tab.click("Stack")
-  expect floor_order(tab).reversed().join(" ") == "Lobby Sky Teal Plum Moss Rose Coral"
+  expect ground_up(tab) == "Lobby Sky Teal Plum Moss Rose Coral"
   expect tab.count(css("[aria-label^='Swap']")) == 0
 }
 
 test "Undo and Redo each take one swap" {
   set_time_limit(120s)
-  tab = folly_on_board()
+  tab = open_folly(:plans)
   began = saved_game(tab).assembly()
   for step in ["Swap Rose with Coral", "Swap Sky with Rose", "Undo", "Undo"] { tab.click(step) }
-  expect plans(tab) == "Lobby Coral Teal Plum Moss Sky Rose" and saved_game(tab).assembly() == began
+  expect ground_up(tab, :plans) == "Lobby Coral Teal Plum Moss Sky Rose"
+    and saved_game(tab).assembly() == began
   expect figures(tab)[1] == "4 moves" and free_names(tab) == ["Dev"] and tab.is_disabled("Undo")
   tab.click("Redo")
-  expect plans(tab) == "Lobby Rose Teal Plum Moss Sky Coral" and figures(tab)[1] == "5 moves"
+  expect ground_up(tab, :plans) == "Lobby Rose Teal Plum Moss Sky Coral"
+    and figures(tab)[1] == "5 moves"
 }
 
 test "a swap keeps poses and bolts, and Undo gives back exactly the tower before it" {
   set_time_limit(120s)
-  tab = folly_on_board()
+  tab = open_folly(:plans)
   for step in ["Bolt Moss to Plum", "Mirror Rose", "Turn Coral clockwise"] { tab.click(step) }
   before = saved_game(tab).assembly()
   tab.click("Swap Rose with Coral")
@@ -75,12 +70,12 @@ test "a swap by eye costs no star, and none can be made after the pass" {
     "Swap Teal with Coral",
   ]
   for step in steps { tab.click(step) }
-  expect plans(tab) == "Lobby Teal Coral" and figures(tab)[1] == "3 moves"
+  expect ground_up(tab, :plans) == "Lobby Teal Coral" and figures(tab)[1] == "3 moves"
   expect tab.count(css(".lit")) == 0 and swappable(tab) == ["Coral"]
   inspect(tab)
   expect tab.is_visible("Passed") and tab.count(css(".report .earned")) == 3
   tab.click("Admire it")
-  expect plans(tab) == "Lobby Teal Coral" and swappable(tab) == []
+  expect ground_up(tab, :plans) == "Lobby Teal Coral" and swappable(tab) == []
 }
 
 test "no floor can be swapped with itself or the lobby" {
@@ -95,7 +90,7 @@ test "no floor can be swapped with itself or the lobby" {
 
 test "a floor can't be swapped while it's bolted to the one above or below" {
   set_time_limit(120s)
-  tab = folly_on_board()
+  tab = open_folly(:plans)
   for step in ["Bolt Coral to Lobby", "Bolt Moss to Plum"] { tab.click(step) }
   for name in ["Coral", "Plum", "Moss"] {
     tab.click(role(:img, "{name} floor"))
@@ -114,9 +109,9 @@ test "a new floor can be swapped at once, and hints then lead to a pass" {
   tab.click("Plans")
   inspect(tab)
   tab.click("Back to work")
-  expect plans(tab) == "Lobby Coral Teal Plum" and chosen(tab) == "Plum"
+  expect ground_up(tab, :plans) == "Lobby Coral Teal Plum" and chosen(tab) == "Plum"
   tab.click("Swap Coral with Plum")
-  expect plans(tab) == "Lobby Plum Teal Coral" and figures(tab)[1] == "1 move"
+  expect ground_up(tab, :plans) == "Lobby Plum Teal Coral" and figures(tab)[1] == "1 move"
   for _ in 0..3 { tab.click("Hint") }
   inspect(tab)
   expect tab.is_visible("Passed")
@@ -145,10 +140,10 @@ test "a swap from another tab shows here, and can be swapped back" {
   (here, there) = (open_tab("/"), open_tab("/"))
   for step in ["Plans", "Swap Teal with Coral"] { there.click(step) }
   wait(1s)
-  expect plans(here) == "Lobby Teal Coral"
+  expect ground_up(here, :plans) == "Lobby Teal Coral"
   here.click("Swap Coral with Teal")
   wait(1s)
-  expect plans(there) == "Lobby Coral Teal" and figures(there)[1] == "2 moves"
+  expect ground_up(there, :plans) == "Lobby Coral Teal" and figures(there)[1] == "2 moves"
 }
 
 test "a swap in a tab that has missed a save only brings it up to date" {
@@ -159,5 +154,5 @@ test "a swap in a tab that has missed a save only brings it up to date" {
   store_save(here, missed, is_heard: false)
   here.click("Swap Teal with Coral")
   expect saved_text(here) == missed
-  expect plans(here) == "Lobby Coral Teal" and bolts(here) == ["Teal from Coral"]
+  expect ground_up(here, :plans) == "Lobby Coral Teal" and bolts(here) == ["Teal from Coral"]
 }

@@ -7,7 +7,7 @@ import ./names { floor_name, tenant_name }
 import ./paper { Layer, Place, flipped, on_paper, sheet_of, survey, tenants_in, turned }
 import ./picture/camera { middle_of, project }
 import ./player {
-  bolts, floor_order, free_names, inspect, open_save, save_of, saved_game, solved, stranded_names,
+  bolts, free_names, ground_up, inspect, open_save, save_of, saved_game, solved, stranded_names,
 }
 import ./rules/assembly { Assembly }
 import ./rules/grid
@@ -29,6 +29,8 @@ fn open_game(game: Game) -> BrowserTab {
 }
 
 fn places_in(layers: [Layer]) -> List<Place> { survey(layers.map(layer => layer.sheet)) }
+
+fn names_of(layers: [Layer]) -> Text { layers.map(layer => floor_name(layer.id)).join(" ") }
 
 // Expects each of `wanted` to be on the page, and nothing else of that kind.
 fn expect_just(tab: BrowserTab, kind: Str, wanted: [Text]) {
@@ -67,7 +69,7 @@ fn expect_lights(tab: BrowserTab, layers: [Layer], places: [Place]) {
 fn expect_page_to_match(tab: BrowserTab, layers: [Layer]) {
   wait(600ms)
   places = places_in(layers)
-  expect floor_order(tab) == layers.reversed().map(layer => floor_name(layer.id))
+  expect ground_up(tab) == names_of(layers)
   expect_lists(tab, places)
   expect_lights(tab, layers, places)
 
@@ -225,7 +227,7 @@ fn expect_bolts(tab: BrowserTab, model: Bundles) {
 fn expect_both_views_to_match(tab: BrowserTab, model: Bundles) {
   layers = model.layers()
   places = places_in(layers)
-  expect tab.texts(css(".board h2")) == layers.map(layer => floor_name(layer.id))
+  expect ground_up(tab, :plans) == names_of(layers)
   for level, layer in layers {
     expect_plan(tab, "#floor-{layer.id} .plan", places, level)
     _ = expect_walls(tab, "#floor-{layer.id} .plan", layer)

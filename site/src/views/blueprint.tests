@@ -2,7 +2,7 @@ import codec
 import test_tabs { BoundingBox, BrowserTab, css, open_tab, role, wait }
 import ../game { Game }
 import ../paper { Place, on_paper, survey }
-import ../player { floor_order, inspect, open_save, save_of, solve_gatehouse }
+import ../player { ground_up, inspect, open_save, save_of, solve_gatehouse }
 
 with test_tabs
 
@@ -128,7 +128,7 @@ test "a tower that has passed shows the plan of whichever floor is clicked, and 
   wait(300ms)
   expect tab.count(css(".lifted")) == 0
   tab.pointer_up()
-  expect floor_order(tab) == ["Coral", "Teal", "Lobby"]
+  expect ground_up(tab) == "Lobby Teal Coral"
 }
 
 fn is_inside(inner: BoundingBox, outer: BoundingBox) -> Bool {

@@ -1,6 +1,6 @@
 import test_tabs { BrowserTab, css, open_blank_tab, open_tab, role, wait }
 import ../player {
-  bolts, choose_folly, figures, floor_order, inspect, plans, saved_text, solve_gatehouse,
+  bolts, chosen, figures, ground_up, inspect, open_folly, saved_text, solve_gatehouse,
   stranded_names,
 }
 
@@ -36,20 +36,21 @@ fn expect_all_in_view(tab: BrowserTab, floors: Int) {
 
 test "a laptop has every plan in view, and the choice outlasts a reload and a change of tower" {
   set_time_limit(120s)
-  tab = open_tab("/")
+  tab = open_folly()
   tab.resize(1280, 800)
-  choose_folly(tab)
-  expect pressed(tab) == ["Stack"] and plans(tab) == ""
+  expect pressed(tab) == ["Stack"] and ground_up(tab, :plans) == ""
   tab.click("Plans")
-  expect plans(tab) == "Lobby Coral Teal Plum Moss Sky Rose" and figures(tab)[1] == "0 moves"
+  expect ground_up(tab, :plans) == "Lobby Coral Teal Plum Moss Sky Rose"
+    and figures(tab)[1] == "0 moves"
   expect_all_in_view(tab, 7)
 
   tab.click("Move Teal down")
   tab.reload()
-  expect plans(tab) == "Lobby Teal Coral Plum Moss Sky Rose" and figures(tab)[1] == "1 move"
-  expect pressed(tab) == ["Plans"] and floor_order(tab) == []
+  expect ground_up(tab, :plans) == "Lobby Teal Coral Plum Moss Sky Rose"
+    and figures(tab)[1] == "1 move"
+  expect pressed(tab) == ["Plans"] and ground_up(tab) == ""
   tab.click("Stack")
-  expect floor_order(tab).reversed().join(" ") == "Lobby Teal Coral Plum Moss Sky Rose"
+  expect ground_up(tab) == "Lobby Teal Coral Plum Moss Sky Rose"
   expect figures(tab)[1] == "1 move"
 
   for step in ["Plans", "All towers", "8 floors", "Give up"] { tab.click(step) }
@@ -106,15 +107,15 @@ test "the walk plays in the stack, and the board comes back with its bolts and a
   set_time_limit(120s)
   tab = open_tab("/")
   for step in ["Plans", "Bolt Teal to Coral", "Call the inspector"] { tab.click(step) }
-  expect plans(tab) == "" and tab.count(css(".tower .crowd .figure")) == 5
+  expect ground_up(tab, :plans) == "" and tab.count(css(".tower .crowd .figure")) == 5
   expect pressed(tab) == ["Stack"] and tab.is_disabled("Plans")
   tab.press("b")
   expect tab.count(css(".bolted")) == 1 and not tab.is_visible("Unbolt Teal from Coral")
   tab.click("Skip to the verdict")
-  expect plans(tab) == ""
+  expect ground_up(tab, :plans) == ""
   tab.click("Back to work")
   for _ in 0..2 {
-    expect plans(tab) == "Lobby Coral Teal Plum" and bolts(tab) == ["Teal from Coral"]
+    expect ground_up(tab, :plans) == "Lobby Coral Teal Plum" and bolts(tab) == ["Teal from Coral"]
     expect tab.is_enabled("Bolt Plum to Teal") and tab.is_disabled("Undo")
     expect tab.texts(css(".holding h2")) == ["Coral"] and figures(tab)[1] == "1 move"
     tab.reload()
@@ -130,7 +131,7 @@ test "the keys work on the board, on the floor whose plan was clicked" {
   tab.click("Plans")
   tab.click(role(:img, "Teal floor"))
   for key in ["shift+down", "up", "m", "left", "b"] { tab.press(key) }
-  expect plans(tab) == "Lobby Teal Coral" and tab.texts(css(".chosen h2")) == ["Coral"]
+  expect ground_up(tab, :plans) == "Lobby Teal Coral" and chosen(tab) == "Coral"
   expect stranded_names(tab).is_empty() and bolts(tab) == ["Coral from Teal"]
 }
 
@@ -158,7 +159,7 @@ test "a damaged choice of view is Stack, and costs nothing else" {
     tab.reload()
     expect pressed(tab) == ["Stack"] and bolts(tab) == ["Teal from Coral"]
     tab.click("Plans")
-    expect plans(tab) == "Lobby Coral Teal"
+    expect ground_up(tab, :plans) == "Lobby Coral Teal"
   }
 }
 
@@ -167,7 +168,7 @@ test "the view can be switched when nothing can be saved" {
   tab.set_storage_full(true)
   tab.visit("/")
   tab.click("Plans")
-  expect plans(tab) == "Lobby Coral Teal"
+  expect ground_up(tab, :plans) == "Lobby Coral Teal"
 }
 
 test "a tenant's route is drawn across the plans, with its flights in order, unless it's hidden" {

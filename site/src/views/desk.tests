@@ -1,5 +1,5 @@
 import test_tabs { open_tab }
-import ../player { figures, floor_order, inspect, stranded_names }
+import ../player { figures, ground_up, inspect, stranded_names }
 
 with test_tabs
 
@@ -7,7 +7,7 @@ test "each hint puts one floor right and says which, until there's nothing to pu
   tab = open_tab("/")
   tab.click("Hint")
   expect tab.is_visible("Teal goes above Lobby, this way round.")
-  expect floor_order(tab) == ["Coral", "Teal", "Lobby"] and stranded_names(tab).size == 4
+  expect ground_up(tab) == "Lobby Teal Coral" and stranded_names(tab).size == 4
   tab.click("Hint")
   expect tab.is_visible("Coral goes above Teal, this way round.") and stranded_names(tab).is_empty()
   tab.click("Hint")
@@ -25,7 +25,7 @@ test "after three failed inspections, the tower can still be solved" {
     tab.click("Back to work")
   }
 
-  expect floor_order(tab) == ["Sky", "Moss", "Plum", "Teal", "Coral", "Lobby"]
+  expect ground_up(tab) == "Lobby Coral Teal Plum Moss Sky"
   for _ in 0..5 { tab.click("Hint") }
   inspect(tab)
   expect tab.is_visible("Passed")

@@ -1,12 +1,12 @@
 import test_tabs { css, open_tab }
-import ../player { figures, floor_order, inspect, solve_gatehouse, stranded_names }
+import ../player { chosen, figures, ground_up, inspect, solve_gatehouse, stranded_names }
 
 with test_tabs
 
 test "the first tower can be solved with the keys alone" {
   tab = open_tab("/")
   for key in ["shift+up", "m", "left"] { tab.press(key) }
-  expect floor_order(tab) == ["Coral", "Teal", "Lobby"] and stranded_names(tab).is_empty()
+  expect ground_up(tab) == "Lobby Teal Coral" and stranded_names(tab).is_empty()
   tab.press("right")
   expect not stranded_names(tab).is_empty()
   tab.press("control+z")
@@ -18,9 +18,9 @@ test "the first tower can be solved with the keys alone" {
 test "the keys stop at the top floor, and can't move the lobby" {
   tab = open_tab("/")
   for key in ["up", "up", "shift+up"] { tab.press(key) }
-  expect tab.texts(css(".chosen h2")) == ["Teal"]
+  expect chosen(tab) == "Teal"
   for key in ["down", "shift+down", "down", "down", "m", "right", "shift+up"] { tab.press(key) }
-  expect tab.texts(css(".chosen h2")) == ["Lobby"] and figures(tab) == ["3 floors", "0 moves"]
+  expect chosen(tab) == "Lobby" and figures(tab) == ["3 floors", "0 moves"]
 }
 
 test "the keys move nothing during an inspection, or behind the help sheet" {
@@ -48,7 +48,7 @@ test "while a floor is held by its handle, the arrows only carry it" {
   tab = open_tab("/")
   tab.press_in("Move Teal", "space")
   for key in ["down", "left", "space"] { tab.press(key) }
-  expect floor_order(tab) == ["Coral", "Teal", "Lobby"] and figures(tab) == ["3 floors", "1 move"]
+  expect ground_up(tab) == "Lobby Teal Coral" and figures(tab) == ["3 floors", "1 move"]
 }
 
 test "How to play says when a hint costs its star" {

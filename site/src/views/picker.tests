@@ -1,18 +1,16 @@
 import json
 import test_tabs { BrowserTab, css, open_tab }
 import ../design/commissions { commissions }
-import ../player { figures, inspect, open_save, solve_gatehouse }
+import ../player { figures, inspect, open_folly, open_save, solve_gatehouse, tower_name }
 
 with test_tabs
-
-fn tower_name(tab: BrowserTab) -> List<Text> { tab.texts(css(".desk h2")) }
 
 test "a pass leads to the next tower, and lights the first in the street for good" {
   tab = open_tab("/")
   solve_gatehouse(tab)
   inspect(tab)
   tab.click("Next tower")
-  expect tower_name(tab) == ["Pepper Mill"] and figures(tab) == ["3 floors", "0 moves"]
+  expect tower_name(tab) == "Pepper Mill" and figures(tab) == ["3 floors", "0 moves"]
   expect tab.is_visible("No. 2 Spiral Street")
   tab.reload()
   tab.click("All towers")
@@ -29,7 +27,7 @@ test "leaving a tower that's been worked on asks first" {
   expect figures(tab) == ["3 floors", "1 move"]
   tab.click("Barley Twist")
   tab.click("Give up")
-  expect tower_name(tab) == ["Barley Twist"] and figures(tab) == ["5 floors", "0 moves"]
+  expect tower_name(tab) == "Barley Twist" and figures(tab) == ["5 floors", "0 moves"]
   expect tab.is_disabled("Undo")
 }
 
@@ -52,9 +50,7 @@ test "another tower can be chosen in the middle of an inspection" {
 }
 
 test "after the last tower, the street opens" {
-  tab = open_tab("/")
-  tab.click("All towers")
-  tab.click("Escher's Folly")
+  tab = open_folly()
   for _ in 0..6 { tab.click("Hint") }
   inspect(tab)
   tab.click("Next tower")
@@ -65,7 +61,7 @@ test "a surprise tower has the height that was asked for" {
   tab = open_tab("/")
   tab.click("All towers")
   tab.click("8 floors")
-  expect tower_name(tab) == ["The Surprise"] and figures(tab) == ["8 floors", "0 moves"]
+  expect tower_name(tab) == "The Surprise" and figures(tab) == ["8 floors", "0 moves"]
 }
 
 test "each tower in the street is drawn as tall as it is" {

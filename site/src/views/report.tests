@@ -3,7 +3,7 @@ import test_tabs { BrowserTab, css, open_tab, wait }
 import ../game { Game }
 import ../player {
   figures, inspect, open_save, save_of, saved_text, solve_gatehouse, solved, solved_save, stars_of,
-  store_save,
+  store_save, tower_name,
 }
 
 with test_tabs
@@ -42,7 +42,7 @@ test "a tower that's started while the report waits has no report, and the pass 
   wait(1m)
   tab.click("The Bobbin")
   wait(1m)
-  expect sheets(tab) == [] and tab.texts(css(".desk h2")) == ["The Bobbin"]
+  expect sheets(tab) == [] and tower_name(tab) == "The Bobbin"
   tab.click("All towers")
   expect stars_of(tab, "The Gatehouse") == 2
 }

@@ -1,5 +1,5 @@
 import test_tabs { BrowserTab, css, open_tab, role, wait }
-import ../player { figures, floor_order, saved_text, solve_gatehouse }
+import ../player { chosen, figures, ground_up, saved_text, solve_gatehouse }
 
 with test_tabs
 
@@ -11,7 +11,7 @@ fn drawn(tab: BrowserTab) -> (Int, Int, Int) {
 
 test "the first tower starts with light in just the hall and the room above it" {
   tab = open_tab("/")
-  expect floor_order(tab) == ["Teal", "Coral", "Lobby"]
+  expect ground_up(tab) == "Lobby Coral Teal"
   expect figures(tab) == ["3 floors", "0 moves"]
   expect drawn(tab) == (2, 2, 2)
 }
@@ -19,7 +19,7 @@ test "the first tower starts with light in just the hall and the room above it" 
 test "three moves light every room" {
   tab = open_tab("/")
   solve_gatehouse(tab)
-  expect floor_order(tab) == ["Coral", "Teal", "Lobby"]
+  expect ground_up(tab) == "Lobby Teal Coral"
   expect figures(tab) == ["3 floors", "3 moves"]
   expect drawn(tab) == (5, 0, 6)
 }
@@ -49,7 +49,7 @@ test "a floor can be dragged to another level" {
   tab.point_at(role(:img, "Coral floor"), 0.5, 0.9)
   wait(300ms)
   tab.pointer_up()
-  expect floor_order(tab) == ["Coral", "Teal", "Lobby"]
+  expect ground_up(tab) == "Lobby Teal Coral"
   expect figures(tab) == ["3 floors", "1 move"]
 }
 
@@ -61,7 +61,7 @@ test "a drag that's called off moves nothing" {
   wait(300ms)
   tab.press("escape")
   tab.pointer_up()
-  expect floor_order(tab) == ["Teal", "Coral", "Lobby"]
+  expect ground_up(tab) == "Lobby Coral Teal"
   expect figures(tab) == ["3 floors", "0 moves"]
 }
 
@@ -181,5 +181,5 @@ test "a block that's carried by its handle leaves the floor whose button was las
   tab.click("Mirror Teal")
   tab.press_in("Move Plum and Teal", "space")
   for key in ["up", "space"] { tab.press(key) }
-  expect floor_order(tab)[0] == "Plum" and tab.texts(css(".chosen h2")) == ["Teal"]
+  expect ground_up(tab) == "Lobby Coral Moss Teal Plum" and chosen(tab) == "Teal"
 }
