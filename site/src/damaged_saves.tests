@@ -1,10 +1,13 @@
 // These damage a save, as a person or another version might.
 import json
-import test_tabs { css }
+import test_tabs { BrowserTab, css, open_tab, role }
 import ./game { Game }
 import ./progress { Progress }
 import ./rules/grid
-import ./player { open_save, saved_text, solved, tower_name }
+import ./player {
+  edit_save, figures, free_names, inspect, open_save, saved_text, solve_gatehouse, solved, stars_of,
+  stranded_names, tower_name,
+}
 
 // The first tower has three stars, the second has two, and the third is being solved by eye.
 fn played() -> Progress {
@@ -184,4 +187,95 @@ test "damage to the bolts costs all of them, and nothing else" {
   saves = (lists + bad_entries + [twice, `"rust"`]).map(wrong => save.replace(bolts, wrong))
     + wrong_values.flat_map(wrong => damaged(save, bolts, wrong))
   for text in saves.filter(text => text != save) { expect Progress.read(text) == loose }
+}
+
+test "a save that claims a certificate it hasn't earned is ignored" with test_tabs {
+  tab = open_tab("/")
+  tab.click("Mirror Teal")
+  edit_save(tab, `"is_passed":false`, `"is_passed":true`)
+  expect figures(tab) == ["3 floors", "0 moves"] and tab.is_visible("Call the inspector")
+}
+
+test "a saved game that can't be read doesn't take the stars with it" with test_tabs {
+  tab = open_tab("/")
+  solve_gatehouse(tab)
+  inspect(tab)
+  for step in ["Next tower", "Solve by eye"] { tab.click(step) }
+  edit_save(tab, `"is_passed":false`, `"is_passed":true`)
+  tab.click("Mirror Teal")
+  tab.reload()
+  expect tab.is_visible("The Gatehouse") and figures(tab) == ["3 floors", "1 move"]
+  tab.click("All towers")
+  expect stars_of(tab, "The Gatehouse") == 2
+  tab.click("Close")
+  expect tab.is_checked("Solve by eye")
+}
+
+// The Gatehouse has three stars, and Pepper Mill has had one move by eye.
+fn reload_with_stars(tab: BrowserTab, list: Str) {
+  tab.click("Solve by eye")
+  solve_gatehouse(tab)
+  inspect(tab)
+  for step in ["Next tower", "Mirror Coral"] { tab.click(step) }
+  edit_save(tab, `[{"number":0,"stars":3}]`, list)
+}
+
+test "bad entries among the saved stars are dropped, and all the rest is kept" with test_tabs {
+  tab = open_tab("/")
+  reload_with_stars(tab, `[{"number":0,"stars":3},{"number":12,"stars":2},{"number":4,"stars":99}]`)
+  expect tower_name(tab) == "Pepper Mill" and figures(tab) == ["3 floors", "1 move"]
+  expect tab.is_checked("Solve by eye")
+  tab.click("All towers")
+  expect tab.texts(css(".lot:has(.lit) .name")) == ["1. The Gatehouse"]
+  expect tab.count(css(".lot .earned")) == 3
+  for name in ["The Gatehouse, 3 stars", "Pepper Mill", "Weathervane House"] {
+    expect tab.is_visible(role(:button, name))
+  }
+}
+
+test "an entry of 99 stars doesn't light its tower" with test_tabs {
+  tab = open_tab("/")
+  reload_with_stars(tab, `[{"number":0,"stars":3},{"number":4,"stars":99}]`)
+  tab.click("All towers")
+  expect tab.texts(css(".lot:has(.lit) .name")) == ["1. The Gatehouse"]
+}
+
+test "saved stars that aren't a list don't take the game or the switch with them" with test_tabs {
+  tab = open_tab("/")
+  reload_with_stars(tab, "7")
+  expect tower_name(tab) == "Pepper Mill" and figures(tab) == ["3 floors", "1 move"]
+  expect tab.is_checked("Solve by eye")
+  tab.click("All towers")
+  expect tab.count(css(".lot")) == 12 and tab.count(css(".lot .lit, .lot .star")) == 0
+}
+
+test "a save in which Esme has Dev's id is ignored" with test_tabs {
+  tab = open_tab("/")
+  tab.click("Mirror Teal")
+  edit_save(tab, `"id":4,"home"`, `"id":3,"home"`)
+  expect figures(tab) == ["3 floors", "0 moves"]
+  expect stranded_names(tab) == ["Ada", "Cleo", "Dev", "Esme"]
+}
+
+test "a new floor's tenants get names of their own, even if a save has skipped one" with test_tabs {
+  tab = open_tab("/")
+  tab.click("Mirror Teal")
+  edit_save(tab, `"id":4,"home"`, `"id":5,"home"`)
+  inspect(tab)
+  tab.click("Back to work")
+  names = (stranded_names(tab) + free_names(tab)).sorted()
+  expect names.starts_with(["Ada", "Bo", "Cleo", "Dev", "Finn", "Gus", "Hana"])
+}
+
+test "a save whose moves or ids can't be counted any higher is ignored" with test_tabs {
+  (sound, highest) = each(
+    (`"moves":1`, `"moves":72057594037927936`),
+    (`"id":4,"home"`, `"id":72057594037927936,"home"`),
+  )
+  tab = open_tab("/")
+  tab.click("Mirror Teal")
+  edit_save(tab, sound, highest)
+  tab.click("Mirror Coral")
+  inspect(tab)
+  expect tab.is_visible("Failed") and figures(tab) == ["3 floors", "1 move"]
 }

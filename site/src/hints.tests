@@ -1,7 +1,8 @@
 // These mix hints with the player's other steps, and check where they lead and what they cost.
-import test_tabs { BrowserTab, css }
+import test_tabs { BrowserTab, css, open_tab }
 import ./player {
-  figures, ground_up, open_folly, open_save, saved_game, solved_save, stranded_names,
+  figures, ground_up, inspect, merits, open_folly, open_save, saved_game, solve_gatehouse,
+  solved_save, stranded_names,
 }
 
 with test_tabs
@@ -43,6 +44,52 @@ test "Took no hints is kept just until a hint helps, whatever comes before and a
 
     expect saved_game(tab).has(:unaided) == not was_helped
   }
+}
+
+fn struck_out(tab: BrowserTab) -> List<Text> { tab.texts(css(".report s")) }
+
+test "undoing a hint doesn't win its star back" {
+  tab = open_tab("/")
+  tab.click("Hint")
+  tab.click("Undo")
+  solve_gatehouse(tab)
+  inspect(tab)
+  expect merits(tab) == ["Passed at the first call"]
+}
+
+test "by eye, a hint that has nothing to put right costs its star, even after a reload" {
+  tab = open_tab("/")
+  tab.click("Solve by eye")
+  solve_gatehouse(tab)
+  for _ in 0..2 { tab.click("Hint") }
+  expect tab.is_visible("Everyone can get out already. Call the inspector!")
+  expect figures(tab) == ["3 floors", "3 moves"]
+  tab.reload()
+  inspect(tab)
+  expect merits(tab) == ["Passed at the first call", "Solved by eye"]
+  expect struck_out(tab) == ["Took no hints"]
+}
+
+test "Undo passes over a hint that had nothing to put right, and doesn't win its star back" {
+  tab = open_tab("/")
+  tab.click("Solve by eye")
+  solve_gatehouse(tab)
+  tab.click("Hint")
+  tab.click("Undo")
+  expect figures(tab) == ["3 floors", "4 moves"]
+  tab.click("Redo")
+  inspect(tab)
+  expect merits(tab) == ["Passed at the first call", "Solved by eye"]
+  expect struck_out(tab) == ["Took no hints"]
+}
+
+test "with the list shown, a hint that has nothing to put right is free" {
+  tab = open_tab("/")
+  solve_gatehouse(tab)
+  tab.click("Hint")
+  inspect(tab)
+  expect merits(tab) == ["Passed at the first call", "Took no hints"]
+  expect struck_out(tab) == ["Solved by eye"]
 }
 
 // A random tower of four floors.

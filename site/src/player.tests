@@ -44,6 +44,11 @@ pub fn stranded_names(tab: BrowserTab) -> List<Text> { tab.texts(css(".roll .str
 
 pub fn free_names(tab: BrowserTab) -> List<Text> { tab.texts(css(".roll .free li")) }
 
+// The certificate's earned lines as they're shown, without the words that are only for a screen reader.
+pub fn merits(tab: BrowserTab) -> List<Text> {
+  tab.texts(css(".report li:has(.earned) > [aria-hidden]"))
+}
+
 // How many stars are drawn for a tower in the street.
 pub fn stars_of(tab: BrowserTab, name: Str) -> Int {
   tab.count(css("[aria-label^='{name}'] .earned"))

@@ -1,14 +1,7 @@
 import test_tabs { BrowserTab, css, open_tab }
-import ./player { figures, inspect, solve_gatehouse, stars_of, stranded_names }
+import ./player { inspect, merits, solve_gatehouse, stars_of, stranded_names }
 
 with test_tabs
-
-// As they're shown, without the words that are only for a screen reader.
-fn merits(tab: BrowserTab) -> List<Text> {
-  tab.texts(css(".report li:has(.earned) > [aria-hidden]"))
-}
-
-fn struck_out(tab: BrowserTab) -> List<Text> { tab.texts(css(".report s")) }
 
 // This ends in the street.
 fn pass_by_hints(tab: BrowserTab, hints: Int) {
@@ -77,50 +70,6 @@ test "the list costs nothing before the first move, or after the pass" {
   tab.click("Solve by eye")
   tab.click("Skip to the verdict")
   expect merits(tab) == ["Passed at the first call", "Took no hints", "Solved by eye"]
-}
-
-test "undoing a hint doesn't win its star back" {
-  tab = open_tab("/")
-  tab.click("Hint")
-  tab.click("Undo")
-  solve_gatehouse(tab)
-  inspect(tab)
-  expect merits(tab) == ["Passed at the first call"]
-}
-
-test "by eye, a hint that has nothing to put right costs its star, even after a reload" {
-  tab = open_tab("/")
-  tab.click("Solve by eye")
-  solve_gatehouse(tab)
-  for _ in 0..2 { tab.click("Hint") }
-  expect tab.is_visible("Everyone can get out already. Call the inspector!")
-  expect figures(tab) == ["3 floors", "3 moves"]
-  tab.reload()
-  inspect(tab)
-  expect merits(tab) == ["Passed at the first call", "Solved by eye"]
-  expect struck_out(tab) == ["Took no hints"]
-}
-
-test "Undo passes over a hint that had nothing to put right, and doesn't win its star back" {
-  tab = open_tab("/")
-  tab.click("Solve by eye")
-  solve_gatehouse(tab)
-  tab.click("Hint")
-  tab.click("Undo")
-  expect figures(tab) == ["3 floors", "4 moves"]
-  tab.click("Redo")
-  inspect(tab)
-  expect merits(tab) == ["Passed at the first call", "Solved by eye"]
-  expect struck_out(tab) == ["Took no hints"]
-}
-
-test "with the list shown, a hint that has nothing to put right is free" {
-  tab = open_tab("/")
-  solve_gatehouse(tab)
-  tab.click("Hint")
-  inspect(tab)
-  expect merits(tab) == ["Passed at the first call", "Took no hints"]
-  expect struck_out(tab) == ["Solved by eye"]
 }
 
 test "a pass with no stars still lights the tower" {

@@ -1,8 +1,5 @@
-import test_tabs { BrowserTab, css, open_tab, role, wait }
-import ./player {
-  bolts, edit_save, figures, free_names, ground_up, inspect, open_save, saved_text, solve_gatehouse,
-  solved_save, stars_of, store_save, stranded_names, tower_name,
-}
+import test_tabs { BrowserTab, css, open_tab, wait }
+import ./player { bolts, figures, ground_up, inspect, open_save, saved_text, solve_gatehouse, solved_save, stars_of, store_save, stranded_names }
 
 with test_tabs
 
@@ -175,97 +172,6 @@ test "a tab that missed the list being shown doesn't spend the star on its first
   save_unheard(here, from: there)
   here.click("Move Teal down")
   expect figures(here) == ["3 floors", "0 moves"] and not here.is_checked("Solve by eye")
-}
-
-test "a save that claims a certificate it hasn't earned is ignored" {
-  tab = open_tab("/")
-  tab.click("Mirror Teal")
-  edit_save(tab, `"is_passed":false`, `"is_passed":true`)
-  expect figures(tab) == ["3 floors", "0 moves"] and tab.is_visible("Call the inspector")
-}
-
-test "a saved game that can't be read doesn't take the stars with it" {
-  tab = open_tab("/")
-  solve_gatehouse(tab)
-  inspect(tab)
-  for step in ["Next tower", "Solve by eye"] { tab.click(step) }
-  edit_save(tab, `"is_passed":false`, `"is_passed":true`)
-  tab.click("Mirror Teal")
-  tab.reload()
-  expect tab.is_visible("The Gatehouse") and figures(tab) == ["3 floors", "1 move"]
-  tab.click("All towers")
-  expect stars_of(tab, "The Gatehouse") == 2
-  tab.click("Close")
-  expect tab.is_checked("Solve by eye")
-}
-
-// The Gatehouse has three stars, and Pepper Mill has had one move by eye.
-fn reload_with_stars(tab: BrowserTab, list: Str) {
-  tab.click("Solve by eye")
-  solve_gatehouse(tab)
-  inspect(tab)
-  for step in ["Next tower", "Mirror Coral"] { tab.click(step) }
-  edit_save(tab, `[{"number":0,"stars":3}]`, list)
-}
-
-test "bad entries among the saved stars are dropped, and all the rest is kept" {
-  tab = open_tab("/")
-  reload_with_stars(tab, `[{"number":0,"stars":3},{"number":12,"stars":2},{"number":4,"stars":99}]`)
-  expect tower_name(tab) == "Pepper Mill" and figures(tab) == ["3 floors", "1 move"]
-  expect tab.is_checked("Solve by eye")
-  tab.click("All towers")
-  expect tab.texts(css(".lot:has(.lit) .name")) == ["1. The Gatehouse"]
-  expect tab.count(css(".lot .earned")) == 3
-  for name in ["The Gatehouse, 3 stars", "Pepper Mill", "Weathervane House"] {
-    expect tab.is_visible(role(:button, name))
-  }
-}
-
-test "an entry of 99 stars doesn't light its tower" {
-  tab = open_tab("/")
-  reload_with_stars(tab, `[{"number":0,"stars":3},{"number":4,"stars":99}]`)
-  tab.click("All towers")
-  expect tab.texts(css(".lot:has(.lit) .name")) == ["1. The Gatehouse"]
-}
-
-test "saved stars that aren't a list don't take the game or the switch with them" {
-  tab = open_tab("/")
-  reload_with_stars(tab, "7")
-  expect tower_name(tab) == "Pepper Mill" and figures(tab) == ["3 floors", "1 move"]
-  expect tab.is_checked("Solve by eye")
-  tab.click("All towers")
-  expect tab.count(css(".lot")) == 12 and tab.count(css(".lot .lit, .lot .star")) == 0
-}
-
-test "a save in which Esme has Dev's id is ignored" {
-  tab = open_tab("/")
-  tab.click("Mirror Teal")
-  edit_save(tab, `"id":4,"home"`, `"id":3,"home"`)
-  expect figures(tab) == ["3 floors", "0 moves"]
-  expect stranded_names(tab) == ["Ada", "Cleo", "Dev", "Esme"]
-}
-
-test "a new floor's tenants get names of their own, even if a save has skipped one" {
-  tab = open_tab("/")
-  tab.click("Mirror Teal")
-  edit_save(tab, `"id":4,"home"`, `"id":5,"home"`)
-  inspect(tab)
-  tab.click("Back to work")
-  names = (stranded_names(tab) + free_names(tab)).sorted()
-  expect names.starts_with(["Ada", "Bo", "Cleo", "Dev", "Finn", "Gus", "Hana"])
-}
-
-test "a save whose moves or ids can't be counted any higher is ignored" {
-  (sound, highest) = each(
-    (`"moves":1`, `"moves":72057594037927936`),
-    (`"id":4,"home"`, `"id":72057594037927936,"home"`),
-  )
-  tab = open_tab("/")
-  tab.click("Mirror Teal")
-  edit_save(tab, sound, highest)
-  tab.click("Mirror Coral")
-  inspect(tab)
-  expect tab.is_visible("Failed") and figures(tab) == ["3 floors", "1 move"]
 }
 
 test "a save from the first version of the page is still read" {
