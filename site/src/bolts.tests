@@ -172,3 +172,18 @@ test "a bolt that's put in from another tab holds here too" {
   wait(1s)
   expect bolts(there) == [] and figures(there)[1] == "2 moves"
 }
+
+test "Undo leaves the chosen floor alone, and a bolt on it ends Redo and can be undone itself" {
+  set_time_limit(120s)
+  tab = open_tab("/")
+  for step in ["Mirror Teal", "Turn Coral clockwise", "Undo", "Undo"] { tab.click(step) }
+  expect chosen(tab) == "Coral" and figures(tab)[1] == "4 moves" and tab.is_enabled("Redo")
+  tab.press("b")
+  expect bolts(tab) == ["Coral from Lobby"] and figures(tab)[1] == "5 moves"
+  expect tab.is_disabled("Redo")
+  bolted = saved_game(tab)
+  tab.press("m")
+  expect saved_game(tab) == bolted
+  tab.press("control+z")
+  expect bolts(tab) == [] and figures(tab)[1] == "6 moves"
+}

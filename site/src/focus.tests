@@ -2,8 +2,8 @@
 import test_tabs { BrowserTab, css, open_tab, role, wait }
 import ./game { Game }
 import ./player {
-  chosen, figures, inspect, open_save, save_of, saved_text, solve_gatehouse, solved, solved_save,
-  store_save, tower_name,
+  chosen, figures, inspect, is_mirrored, open_save, save_of, saved_text, solve_gatehouse, solved,
+  solved_save, store_save, tower_name,
 }
 
 with test_tabs
@@ -174,4 +174,35 @@ test "otherwise a sheet gives the focus back to where it was" {
 test "a move in another tab leaves the focus where it is" {
   tab = after_steps(solved_save(1), [:focus("Mirror Teal"), :move_elsewhere(true)])
   expect figures(tab)[1] == "9 moves" and tab.is_focused(role(:button, "Mirror Teal"))
+}
+
+test "so does another tab's new tower, if it's first heard of after a move" {
+  tab = after_steps(solved_save(1), [:focus("Call the inspector")])
+  store_save(tab, save_of(solved(Game(3))))
+  expect tower_name(tab) == "The Bobbin" and tab.is_focused(role(:button, "Call the inspector"))
+}
+
+test "after a failed report, a button that's clicked keeps the focus, even across How to play" {
+  set_time_limit(120s)
+  tab = open_tab("/")
+  inspect(tab)
+  for step in ["Back to work", "Mirror Teal"] { tab.click(step) }
+  tab.press("enter")
+  expect figures(tab) == ["4 floors", "2 moves"] and not is_mirrored(tab, "Teal")
+  for key in ["?", "escape", "enter"] { tab.press(key) }
+  expect figures(tab) == ["4 floors", "3 moves"] and is_mirrored(tab, "Teal")
+}
+
+test "with reduced motion, Enter four times on Call the inspector fails just one inspection" {
+  set_time_limit(120s)
+  tab = open_tab("/")
+  tab.set_reduced_motion(true)
+  tab.focus("Call the inspector")
+  tab.press("enter")
+  expect tab.is_visible("Failed")
+  for _ in 0..3 {
+    wait(150ms)
+    tab.press("enter")
+    expect tab.count(css("dialog")) == 0 and figures(tab) == ["4 floors", "0 moves"]
+  }
 }

@@ -147,3 +147,14 @@ test "in a tower with one solution, hints go up from the ground" {
 
   expect tab.texts(css(".tally strong")) == ["19 of 19"]
 }
+
+test "what a hint said stays under the main button until the game next changes" {
+  set_time_limit(120s)
+  tab = open_tab("/")
+  for step in ["Hint", "Solve by eye", "Plans", "How to play", "Got it"] { tab.click(step) }
+  expect tab.texts(css(".call small")) == ["Teal goes above Lobby, this way round."]
+  expect figures(tab)[1] == "1 move"
+  tab.click("Bolt Teal to Lobby")
+  expect tab.texts(css(".call small")) == ["If anyone is stranded, you get one more floor."]
+  expect figures(tab)[1] == "2 moves"
+}

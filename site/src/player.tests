@@ -15,6 +15,7 @@
 import json
 import test_tabs { BrowserTab, css, open_blank_tab, open_tab }
 import ./game { Game }
+import ./names { floor_name }
 import ./progress { Progress }
 import ./rules/assembly { Assembly }
 import ./viewpoint { Viewpoint }
@@ -44,7 +45,8 @@ pub fn stranded_names(tab: BrowserTab) -> List<Text> { tab.texts(css(".roll .str
 
 pub fn free_names(tab: BrowserTab) -> List<Text> { tab.texts(css(".roll .free li")) }
 
-// The certificate's earned lines as they're shown, without the words that are only for a screen reader.
+// The certificate's earned lines as they're shown, without the words that are only for a screen
+// reader.
 pub fn merits(tab: BrowserTab) -> List<Text> {
   tab.texts(css(".report li:has(.earned) > [aria-hidden]"))
 }
@@ -96,6 +98,11 @@ pub fn saved_text(tab: BrowserTab) -> Text? { tab.stored(:local, "progress") }
 // This fails on a save that the page would have to mend.
 pub fn saved_game(tab: BrowserTab) -> Game {
   json.decode<Progress>(saved_text(tab) else panic("nothing is saved")).game
+}
+
+pub fn is_mirrored(tab: BrowserTab, floor: Str) -> Bool {
+  placed = saved_game(tab).puzzle.tower.stack.first_where(it => floor_name(it.id) == floor)
+  placed?.pose.is_mirrored else panic("there's no such floor")
 }
 
 // The tab hears of this as another tab's save, unless it's told nothing, as a frozen one is.

@@ -1,5 +1,8 @@
 import test_tabs { BrowserTab, css, open_tab, wait }
-import ./player { bolts, figures, ground_up, inspect, open_save, saved_text, solve_gatehouse, solved_save, stars_of, store_save, stranded_names }
+import ./player {
+  bolts, figures, ground_up, inspect, open_save, saved_text, solve_gatehouse, solved_save, stars_of,
+  store_save, stranded_names,
+}
 
 with test_tabs
 

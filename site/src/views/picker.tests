@@ -96,3 +96,18 @@ test "whatever stars a tower has, a screen reader is told what its picture shows
     expect tab.count(css("{lot} .earned")) == (best else 0)
   }
 }
+
+test "after a surprise tower has passed, Next tower opens the street, as often as it's pressed" {
+  set_time_limit(120s)
+  tab = open_tab("/")
+  for step in ["All towers", "4 floors", "Hint", "Hint", "Hint"] { tab.click(step) }
+  inspect(tab)
+  tab.click("Next tower")
+  expect tab.texts(css("dialog h2")) == ["Spiral Street"] and tab.count(css(".lot .lit")) == 0
+  tab.click("Close")
+  expect tower_name(tab) == "The Surprise" and tab.count(css("dialog")) == 0
+  expect tab.texts(css(".call button")) == ["Next tower"]
+  for step in ["Next tower", "The Bobbin"] { tab.click(step) }
+  expect tower_name(tab) == "The Bobbin" and tab.count(css("dialog")) == 0
+  expect figures(tab) == ["4 floors", "0 moves"]
+}

@@ -1,5 +1,5 @@
 import test_tabs { css, open_tab }
-import ../player { free_names, solve_gatehouse, stranded_names }
+import ../player { free_names, inspect, solve_gatehouse, stranded_names }
 
 with test_tabs
 
@@ -45,4 +45,18 @@ test "picking a tenant shows their route, which follows the moves" {
 
   tab.click("Ada")
   expect tab.count(css(".trace")) == 0
+}
+
+test "Solve by eye only hides a route, but an inspection ends it" {
+  set_time_limit(120s)
+  tab = open_tab("/")
+  tab.click("Bo")
+  expect tab.is_visible("Bo goes down 1 flight.")
+  tab.click("Solve by eye")
+  expect tab.count(css(".trace")) == 0
+  tab.click("Solve by eye")
+  expect tab.count(css(".trace")) == 1 and tab.is_visible("Bo goes down 1 flight.")
+  inspect(tab)
+  tab.click("Back to work")
+  expect tab.count(css(".trace")) == 0 and tab.is_visible("Pick a name to see where they'd walk.")
 }

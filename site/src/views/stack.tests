@@ -1,5 +1,7 @@
 import test_tabs { BrowserTab, css, open_tab, role, wait }
-import ../player { chosen, figures, ground_up, saved_text, solve_gatehouse }
+import ../player {
+  chosen, figures, ground_up, is_mirrored, saved_text, solve_gatehouse, stranded_names,
+}
 
 with test_tabs
 
@@ -182,4 +184,18 @@ test "a block that's carried by its handle leaves the floor whose button was las
   tab.press_in("Move Plum and Teal", "space")
   for key in ["up", "space"] { tab.press(key) }
   expect ground_up(tab) == "Lobby Coral Moss Teal Plum" and chosen(tab) == "Teal"
+}
+
+test "while a floor is held by a click on its handle, a click on a button only puts it down there" {
+  set_time_limit(120s)
+  tab = open_tab("/")
+  (x, y) = middle_of(tab, "Mirror Coral")
+  tab.click("Move Teal")
+  expect tab.count(css(".lifted")) == 1
+  tab.point_at(whole_tower, x, y)
+  tab.pointer_down()
+  tab.pointer_up()
+  expect ground_up(tab) == "Lobby Teal Coral" and figures(tab)[1] == "1 move"
+  expect ["Lobby", "Teal", "Coral"].all(name => not is_mirrored(tab, name))
+  expect stranded_names(tab) == ["Ada", "Bo", "Cleo", "Dev"]
 }
