@@ -1,14 +1,14 @@
 import widgets/dialog
 import widgets/shortcuts
 import widgets/tooltips
-import ./inspection
+import ./dialogs
 import ./state
 import ./viewpoint
 import ./views/blueprint { Blueprint }
 import ./views/board { Board }
 import ./views/desk { Desk }
 import ./views/help
-import ./views/picker
+import ./views/picker { Picker }
 import ./views/report { Report }
 import ./views/roll { Roll }
 import ./views/skyline { Skyline }
@@ -34,10 +34,9 @@ view Page() {
       }
     </div>
     <div class="right"><Roll/><Blueprint/></div>
-    // The report waits for any sheet that was opened during the walk.
-    if inspection.has_report and not picker.is_open and not help.is_open { <Report/> }
-    if picker.is_open { <picker.Picker/> }
-    if help.is_open { <help.Help/> }
+    if dialogs.showing == :report { <Report/> }
+    if dialogs.showing == :all_towers { <Picker/> }
+    if dialogs.showing == :help { <help.Help/> }
     <dialog.ConfirmDialog/>
     <tooltips.Tooltips/>
   </main>

@@ -15,14 +15,6 @@ pub live traced_route = state.everyone
   .first_where(person => person.id == @traced and state.reveals_stranded)
   .map(person => walk(state.floors, person.home))
 
-// While this is true, the focus belongs on the tower's name, where Enter and Space do nothing. It's
-// for when the focus would be left on a control that the player didn't mean it for.
-pub var parks_focus = false
-
-pub fn park_focus() { @parks_focus = true }
-
-pub fn free_focus() { @parks_focus = false }
-
 pub fn choose(id: Size) { @chosen = id }
 
 // A tall tower doesn't fit in the window.

@@ -165,7 +165,7 @@ test "a key that closes How to play twice doesn't call the inspector" {
   expect_no_stray_key_to_count(after_steps(solved_save(1), steps))
 }
 
-test "otherwise a sheet gives the focus back to where it was" {
+test "otherwise a dialog gives the focus back to where it was" {
   (steps, control) = each((List<Step>(), "Mirror Teal"), (passed, "Next tower"))
   tab = after_steps(solved_save(1), steps + [:focus(control), :press("?"), :press("escape")])
   expect tab.is_focused(role(:button, control))

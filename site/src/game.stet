@@ -62,8 +62,10 @@ pub fn Game.name(self) -> Text {
   if @number is some(number) { commissions[number].name } else { "The Surprise" }
 }
 
+pub fn Game.has_begun(self) -> Bool { @moves + @failures > 0 }
+
 // Whether there's work that would be lost by starting another game.
-pub fn Game.is_under_way(self) -> Bool { @moves + @failures > 0 and not @is_passed }
+pub fn Game.is_under_way(self) -> Bool { @has_begun() and not @is_passed }
 
 // No amount of play gets near this, and it leaves as much again before a Size runs out.
 const highest_count = 1 << 55

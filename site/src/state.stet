@@ -2,6 +2,7 @@
 import storage
 import extra/undo
 import ./attention
+import ./focus
 import ./game { Game }
 import ./inspection
 import ./names { floor_name }
@@ -58,9 +59,7 @@ pub fn floor_id_of(person: Resident) -> Size { @tower.stack[person.home.level].i
 fn is_up_to_date() -> Bool {
   shown = copy @progress
   @saved.read_again()
-
-  // A second press of the same key would act on a game that the player hasn't seen.
-  if @progress != shown { attention.park_focus() }
+  if @progress != shown { focus.note(:missed_save_found) }
   @progress == shown
 }
 
@@ -91,9 +90,8 @@ fn forget_session() {
   inspection.close()
 }
 
-// Another tab's save ends any visit here, and may be the start of a tower.
 fn follow_other_tab() {
-  if inspection.visit is not none or @game.moves + @game.failures == 0 { attention.park_focus() }
+  focus.note(:other_tab_saved)
   forget_session()
 }
 
@@ -103,7 +101,7 @@ pub fn start(new_game: Game, in_place_of: Game) -> Bool {
   forget_session()
   change_game((edit it) => it = new_game)
   attention.scroll_to(lobby.id)
-  attention.park_focus()
+  focus.note(:tower_started)
   true
 }
 
@@ -201,6 +199,6 @@ pub fn call_inspector() {
 // Puts the inspector's report away, and turns to any floor that came with it.
 pub fn close_report() {
   if @new_floor is some(id) { attention.turn_to(id) }
-  if not @game.is_passed { attention.park_focus() }
+  focus.note(:report_closed)
   inspection.close()
 }

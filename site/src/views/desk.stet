@@ -1,10 +1,10 @@
 // The panel that names the tower, and has the buttons that aren't any one floor's.
 import icons { Icon }
-import ../attention
+import ../dialogs
+import ../focus
 import ../inspection
 import ../state
 import ../viewpoint { Viewpoint }
-import ./help
 import ./picker
 
 pub view Desk() {
@@ -21,7 +21,9 @@ pub view Desk() {
           "Off the map"
         }
       </p>
-      <TowerName/>
+      <h2 tabindex="-1" autofocus={focus.belongs_on_name} on.blur={focus.unpark()}>
+        {state.game.name()}
+      </h2>
     </hgroup>
     <ul class="figures">
       <li>{state.tower.height().with_noun("floor", "floors")}</li>
@@ -30,27 +32,14 @@ pub view Desk() {
     <Viewpoints/>
     <div class="dock"><Tools/><MainButton/></div>
     <nav>
-      <button class="ghost" aria-label="All towers" on.click={picker.open()}>
+      <button class="ghost" aria-label="All towers" on.click={dialogs.open_all_towers()}>
         <Icon name={icons.building_2}/><span>"All towers"</span>
       </button>
-      <button class="ghost" aria-label="How to play" on.click={help.open()}>
+      <button class="ghost" aria-label="How to play" on.click={dialogs.open_help()}>
         <Icon name={icons.circle_question_mark}/><span>"How to play"</span>
       </button>
     </nav>
   </header>
-}
-
-// Nothing behind a sheet can take the focus, so this waits for the sheet to close.
-view TowerName() {
-  live is_covered = inspection.has_report or picker.is_open or help.is_open
-
-  <h2
-    tabindex="-1"
-    autofocus={attention.parks_focus and not @is_covered}
-    on.blur={attention.free_focus()}
-  >
-    {state.game.name()}
-  </h2>
 }
 
 view Viewpoints() {
@@ -118,8 +107,7 @@ view MainButton() {
       class="primary"
       on.click={take_step(event)}
       on.keydown={if event.repeat and event.key == "Enter" { event.prevent_default() }}
-      // How to play would hand the focus back, to the second press of the key that closes it.
-      on.blur={if help.is_open and @step == :call { attention.park_focus() }}
+      on.blur={focus.note(:main_button_left(calls_inspector: @step == :call))}
     >
       <Icon name={icon_for(@step)}/>
       {@step.label}

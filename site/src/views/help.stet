@@ -1,13 +1,10 @@
-// The keys, and the sheet that explains them along with the rules.
+// The keys, and the dialog that explains them along with the rules.
 import widgets/dialog
 import widgets/shortcuts { Command }
 import ../attention
+import ../dialogs
 import ../rules/grid
 import ../state
-
-pub var is_open = false
-
-pub fn open() { @is_open = true }
 
 pub type Action =
   | above
@@ -48,7 +45,7 @@ pub fn run(action: Action) {
     :bolt => state.toggle_bolt(attention.floor_id)
     :undo => state.undo_move()
     :redo => state.redo_move()
-    :help => open()
+    :help => dialogs.open_help()
   }
 
   if action is :above | :below | :raise | :lower { attention.scroll_to(attention.floor_id) }
@@ -59,7 +56,7 @@ fn choose_level(level: Int) {
 }
 
 pub view Help() {
-  <dialog.Dialog class="help" aria-label="How to play" on.close={@is_open = false}>
+  <dialog.Dialog class="help" aria-label="How to play" on.close={dialogs.close()}>
     <h2 tabindex="-1" autofocus>"How to play"</h2>
     <ul>
       <li>
@@ -89,6 +86,6 @@ pub view Help() {
       </li>
     </ul>
     <shortcuts.Sheet commands={commands}/>
-    <footer><button class="primary" on.click={@is_open = false}>"Got it"</button></footer>
+    <footer><button class="primary" on.click={dialogs.close()}>"Got it"</button></footer>
   </dialog.Dialog>
 }

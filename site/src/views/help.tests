@@ -23,7 +23,7 @@ test "the keys stop at the top floor, and can't move the lobby" {
   expect chosen(tab) == "Lobby" and figures(tab) == ["3 floors", "0 moves"]
 }
 
-test "the keys move nothing during an inspection, or behind the help sheet" {
+test "the keys move nothing during an inspection, or behind How to play" {
   tab = open_tab("/")
   tab.press("?")
   tab.press("m")
@@ -79,6 +79,6 @@ test "all of How to play fits a laptop's window" {
   tab = open_tab("/")
   tab.resize(1280, 800)
   tab.click("How to play")
-  (sheet, button) = (tab.bounding_box(css(".help")), tab.bounding_box("Got it"))
-  expect button.y + button.height <= sheet.y + sheet.height <= 800.0
+  (help, button) = (tab.bounding_box(css(".help")), tab.bounding_box("Got it"))
+  expect button.y + button.height <= help.y + help.height <= 800.0
 }

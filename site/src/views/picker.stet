@@ -2,22 +2,19 @@
 import icons { Icon }
 import widgets/dialog
 import ../design/commissions { Number, commissions }
+import ../dialogs
 import ../game { Game }
 import ../inspection
 import ../state
 import ./elevation { Elevation }
 import ./stars { Stars }
 
-pub var is_open = false
-
-pub fn open() { @is_open = true }
-
 // After the last tower, or one that has no number, the player chooses.
 pub fn go_on() {
   inspection.close()
   passed = copy state.game
   number = passed.next_number() else {
-    open()
+    dialogs.open_all_towers()
     return
   }
 
@@ -32,7 +29,7 @@ fn start(game: Game) {
     if state.start(game, in_place_of: leaving) { break }
   }
 
-  @is_open = false
+  dialogs.close()
 }
 
 fn agrees_to_give_up(game: Game) -> Bool {
@@ -45,10 +42,10 @@ fn agrees_to_give_up(game: Game) -> Bool {
 }
 
 pub view Picker() {
-  <dialog.Dialog class="picker" aria-label="Spiral Street" on.close={@is_open = false}>
+  <dialog.Dialog class="picker" aria-label="Spiral Street" on.close={dialogs.close()}>
     <header>
       <h2>"Spiral Street"</h2>
-      <button class="icon ghost" aria-label="Close" on.click={@is_open = false}>
+      <button class="icon ghost" aria-label="Close" on.click={dialogs.close()}>
         <Icon name={icons.x}/>
       </button>
     </header>

@@ -8,8 +8,7 @@ import ../player {
 
 with test_tabs
 
-// Each open sheet, by its heading.
-fn sheets(tab: BrowserTab) -> List<Text> { tab.texts(css("dialog h2")) }
+fn dialog_headings(tab: BrowserTab) -> List<Text> { tab.texts(css("dialog h2")) }
 
 fn button_and_note(tab: BrowserTab) -> List<Text> { tab.texts(css(".call > *")) }
 
@@ -19,19 +18,19 @@ fn open_page() -> BrowserTab {
   tab
 }
 
-test "the report waits until the sheet that was opened during the walk is closed" {
+test "the report waits until the dialog that was opened during the walk is closed" {
   (button, heading, close) =
     each(("All towers", "Spiral Street", "Close"), ("How to play", "How to play", "Got it"))
   tab = open_page()
   tab.click("Call the inspector")
   tab.click(button)
   wait(1m)
-  expect sheets(tab) == [heading]
+  expect dialog_headings(tab) == [heading]
   tab.click(close)
-  expect sheets(tab) == ["Failed"] and tab.texts(css(".names")) == ["Ada, Cleo, Dev, Esme"]
+  expect dialog_headings(tab) == ["Failed"] and tab.texts(css(".names")) == ["Ada, Cleo, Dev, Esme"]
   expect button_and_note(tab)[0] == "Call the inspector"
   tab.click("Back to work")
-  expect sheets(tab) == [] and figures(tab) == ["4 floors", "0 moves"]
+  expect dialog_headings(tab) == [] and figures(tab) == ["4 floors", "0 moves"]
 }
 
 test "a tower that's started while the report waits has no report, and the pass stands" {
@@ -42,7 +41,7 @@ test "a tower that's started while the report waits has no report, and the pass 
   wait(1m)
   tab.click("The Bobbin")
   wait(1m)
-  expect sheets(tab) == [] and tower_name(tab) == "The Bobbin"
+  expect dialog_headings(tab) == [] and tower_name(tab) == "The Bobbin"
   tab.click("All towers")
   expect stars_of(tab, "The Gatehouse") == 2
 }
@@ -53,7 +52,7 @@ test "behind a certificate, the main button offers the next tower" {
   for step in ["Call the inspector", "All towers"] { tab.click(step) }
   wait(1m)
   tab.click("Close")
-  expect sheets(tab) == ["Passed"]
+  expect dialog_headings(tab) == ["Passed"]
   expect button_and_note(tab) == ["Next tower", "This one has its certificate."]
 }
 
@@ -68,7 +67,7 @@ fn is_report_alone(tab: BrowserTab) -> Bool {
   tab.count(css(".report")) == 0 or tab.count(css("dialog")) == 1
 }
 
-test "whenever a sheet is opened, and for however long, the report comes once, and by itself" {
+test "whenever a dialog is opened, and for however long, the report comes once, and by itself" {
   set_time_limit(120s)
   (passes, way) = (each(true, false), each("All towers", "How to play", "?"))
   (opens_after, stays_for) = each((0s, 500ms), (0s, 24h), (1s, 1m))
@@ -80,18 +79,19 @@ test "whenever a sheet is opened, and for however long, the report comes once, a
       wait(opens_after)
       if way == "?" { tab.press(way) } else { tab.click(way) }
       wait(stays_for)
-      expect sheets(tab) == [if way == "All towers" { "Spiral Street" } else { "How to play" }]
+      expect dialog_headings(tab)
+        == [if way == "All towers" { "Spiral Street" } else { "How to play" }]
       tab.press("escape")
       wait(1m)
 
-      // The key for help is the one way to a sheet that the report doesn't cover.
+      // The key for help is the one way to a dialog that the report doesn't cover.
       tab.press("?")
-      expect sheets(tab) == [if passes { "Passed" } else { "Failed" }]
+      expect dialog_headings(tab) == [if passes { "Passed" } else { "Failed" }]
       tab.press("escape")
       wait(1m)
     },
   )
-  expect sheets(tab) == [] and saved_text(tab) == verdict
+  expect dialog_headings(tab) == [] and saved_text(tab) == verdict
   expect figures(tab)[0] == (if passes { "3 floors" } else { "4 floors" })
 }
 
@@ -120,7 +120,7 @@ test "however the walk ends, the main button and its note then read as they will
   if not step.is_empty() { tab.click(step) }
   wait(1m)
   after_walk = button_and_note(tab)
-  while not sheets(tab).is_empty() {
+  while not dialog_headings(tab).is_empty() {
     tab.press("escape")
     expect button_and_note(tab) == after_walk
   }
