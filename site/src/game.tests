@@ -94,13 +94,13 @@ fn play(edit game: Game, edit model: Bundles, step: Play) {
     :shift(level, way) => {
       moved =
         model.carry(ids[level], model.index_of(ids[level]) + (if way == :up { 1 } else { -1 }))
-      expect next.can_restack(level, next.level_beyond(level, way)) == moved
-      if moved { next.restack(level, next.level_beyond(level, way)) }
+      expect next.can_carry_past(level, next.level_beyond(level, way)) == moved
+      if moved { next.carry_past(level, next.level_beyond(level, way)) }
     }
     :drag(from, past) => {
       moved = model.carry(ids[from], model.index_of(ids[past]))
-      expect next.can_restack(from, past) == moved
-      if moved { next.restack(from, past) }
+      expect next.can_carry_past(from, past) == moved
+      if moved { next.carry_past(from, past) }
     }
     :swap(first, second) => {
       moved = model.swap(ids[first], ids[second])

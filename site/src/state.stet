@@ -113,17 +113,17 @@ pub fn twist(id: Size, change: Pose) {
 }
 
 // Carries a floor's block past the block at this level.
-pub fn restack(id: Size, past: Int) {
+pub fn carry_past(id: Size, past: Int) {
   level = movable_level(id) else return
-  if not @assembly.can_restack(level, past) { return }
+  if not @assembly.can_carry_past(level, past) { return }
   var next = copy @assembly
-  next.restack(level, past)
+  next.carry_past(level, past)
   play(next, id)
 }
 
 // Carries a floor's block past the next one.
 pub fn shift(id: Size, way: Way) {
-  if movable_level(id) is some(level) { restack(id, @assembly.level_beyond(level, way)) }
+  if movable_level(id) is some(level) { carry_past(id, @assembly.level_beyond(level, way)) }
 }
 
 // A floor trades levels with the one at this level.
@@ -138,7 +138,7 @@ pub fn swap(id: Size, other: Int) {
 // Bolts a floor to the one below, or unbolts it.
 pub fn toggle_bolt(id: Size) {
   level = @tower.level_of(id) else return
-  if not prepare_move() or not @tower.is_movable(level) { return }
+  if not prepare_move() or not @tower.is_above_lobby(level) { return }
   var next = copy @assembly
   next.toggle_bolt(level)
   play(next, id)

@@ -44,8 +44,9 @@ pub fn Assembly.is_bolted(self, level: Int) -> Bool {
   0 < level < @tower.height() and @bolts.has(bolt_under(@tower, level))
 }
 
+// This goes for a floor that's fixed too, or the lobby's block could never be taken apart.
 pub fn Assembly.toggle_bolt(edit self, level: Int) {
-  require @tower.is_movable(level)
+  require @tower.is_above_lobby(level)
   claim @tower == old @tower
   claim every at: Int {
     @is_bolted(at) == ((old self).is_bolted(at) != (at == level))
@@ -86,7 +87,7 @@ pub fn Assembly.blocks(self) -> List<Block> {
 pub fn Assembly.is_movable(self, level: Int) -> Bool {
   claim result == (level < @tower.height() and any at in 1..=level { not @is_bolted(at) })
 
-  @tower.is_movable(level) and @block_at(level).bottom > 0
+  @tower.is_above_lobby(level) and @block_at(level).bottom > 0
 }
 
 // Turns or mirrors the whole block that has this level.
@@ -148,7 +149,7 @@ pub fn Assembly.level_beyond(self, level: Int, way: Way) -> Int {
   }
 }
 
-pub fn Assembly.can_restack(self, from: Int, past: Int) -> Bool {
+pub fn Assembly.can_carry_past(self, from: Int, past: Int) -> Bool {
   claim result
     == (@is_movable(from)
       and @is_movable(past)
@@ -158,8 +159,8 @@ pub fn Assembly.can_restack(self, from: Int, past: Int) -> Bool {
 }
 
 // Carries the block at one level past the whole of the block at another, and any between them.
-pub fn Assembly.restack(edit self, from: Int, past: Int) {
-  require @can_restack(from, past)
+pub fn Assembly.carry_past(edit self, from: Int, past: Int) {
+  require @can_carry_past(from, past)
   spec carried = (old self).block_at(from)
   spec passed = (old self).block_at(past)
   claim @bolts == old @bolts and @tower.plans == old @tower.plans
@@ -201,7 +202,7 @@ fn Assembly.swap_runs(edit self, low: Int, middle: Int, high: Int) {
 
 // Whether there's a floor at this level that can move without taking another along.
 fn Assembly.is_loose(self, level: Int) -> Bool {
-  @tower.is_movable(level) and not @is_bolted(level) and not @is_bolted(level + 1)
+  @tower.is_above_lobby(level) and not @is_bolted(level) and not @is_bolted(level + 1)
 }
 
 // A swap moves just two floors, so it would break any bolt that either of them has.
@@ -230,7 +231,7 @@ pub fn Assembly.swap(edit self, first: Int, second: Int) {
 
 // The same floors once one of them has been pulled out, and put back at this level of `tower`.
 pub fn Assembly.after_pulling(self, tower: Tower, level: Size) -> Assembly {
-  proved require tower.plans == @tower.plans and tower.is_movable(level)
+  proved require tower.plans == @tower.plans and tower.is_above_lobby(level)
   proved require tower.apart_from(tower.stack[level].id) == @tower.apart_from(tower.stack[level].id)
   spec pulled = tower.stack[level].id
   spec below = tower.stack[level - 1].id
@@ -280,7 +281,7 @@ spec fn level_after(level: Int, from: Int, to: Int) -> Int {
 // For as long as a bolt is in, the same stairs of its lower floor connect to its upper floor.
 // `cell` is on the lower floor's own plan, however that lies.
 pub proof fn same_stairs_connect(was: Tower, now: Tower, was_at: Int, now_at: Int, cell: Cell) {
-  require was.plans == now.plans and was.is_movable(was_at) and now.is_movable(now_at)
+  require was.plans == now.plans and was.is_above_lobby(was_at) and now.is_above_lobby(now_at)
   require bolt_under(was, was_at) == bolt_under(now, now_at)
   claim connects(was.floors(), was_at - 1, was.stack[was_at - 1].pose.apply(cell))
     == connects(now.floors(), now_at - 1, now.stack[now_at - 1].pose.apply(cell))
@@ -291,7 +292,7 @@ pub proof fn same_stairs_connect(was: Tower, now: Tower, was_at: Int, now_at: In
 
 // Whether a stair connects can be read from the bolt and the two plans alone.
 proof fn bolt_decides(tower: Tower, level: Int, cell: Cell) {
-  require tower.is_movable(level)
+  require tower.is_above_lobby(level)
 
   spec bolt = bolt_under(tower, level)
   claim connects(tower.floors(), level - 1, tower.stack[level - 1].pose.apply(cell))

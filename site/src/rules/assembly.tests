@@ -35,14 +35,14 @@ test "a block or a loose floor goes past the whole of another block" {
     (5, 4, [0, 1, 2, 5, 3, 4]),
   )
   var assembly = bolted([2, 4])
-  assembly.restack(from, past)
+  assembly.carry_past(from, past)
   expect order(assembly) == wanted.map(id => Size(id)) and assembly.bolts == bolted([2, 4]).bolts
 }
 
 test "the lobby's block can't be moved or passed, and no block can pass itself" {
   assembly = bolted([1, 2, 5])
   expect [-1, 0, 1, 2, 3, 4, 5, 6].filter(level => assembly.is_movable(level)) == [3, 4, 5]
-  expect [-1, 0, 1, 2, 3, 4, 5, 6].filter(past => assembly.can_restack(4, past)) == [3]
+  expect [-1, 0, 1, 2, 3, 4, 5, 6].filter(past => assembly.can_carry_past(4, past)) == [3]
   expect assembly.level_beyond(4, :up) == 6 and assembly.level_beyond(5, :down) == 3
 }
 

@@ -48,8 +48,8 @@ pub fn nearest_solution(tower: Tower) -> Tower {
 
   layouts = layouts_of(tower.plans)
   wings = build_on([], layouts[lobby]) else panic("the lobby shuts someone in")
-  var known = Map<Stump, Finish?>()
-  best = nearest_finish(layouts, Stump { wings, rest: tower.stack[1..] }, edit known)
+  var known = Map<PartialTower, Completion?>()
+  best = nearest_completion(layouts, PartialTower { wings, rest: tower.stack[1..] }, edit known)
     else panic("the tower has no solution")
 
   var solution = copy tower
@@ -63,66 +63,77 @@ pub fn nearest_solution(tower: Tower) -> Tower {
   solution
 }
 
-// All that matters about the lower part of a tower: its wings, and the floors that are left over,
-// as the player has them.
-data Stump { wings: List<Wing>, rest: List<Placement> }
+// All that matters about a tower whose lower floors have been laid: their wings, and the floors
+// that are left over, as the player has them.
+data PartialTower { wings: List<Wing>, rest: List<Placement> }
 
-// A way to lay those floors.
-data Finish { floors: List<Placement>, hints: Size }
+// A way to lay those floors that lets everyone out, and how many hints it takes.
+data Completion { floors: List<Placement>, hints: Size }
 
-// Tries each floor next, each way round. Many ways lead to the same stump, so `known` keeps the
-// answer for each.
-fn nearest_finish(layouts: Layouts, stump: Stump, edit known: Map<Stump, Finish?>) -> Finish? {
+// Tries each floor next, each way round. Many ways lead to the same partial tower, so `known`
+// keeps the answer for each.
+fn nearest_completion(
+  layouts: Layouts,
+  partial: PartialTower,
+  edit known: Map<PartialTower, Completion?>,
+) -> Completion? {
   proved require every other, answer in known { is_nearest(layouts, other, answer) }
   claim every other, answer in known { is_nearest(layouts, other, answer) }
-  claim is_nearest(layouts, stump, result)
+  claim is_nearest(layouts, partial, result)
 
-  if stump.rest.is_empty() {
-    if stump.wings.any(wing => wing.is_stranded()) { return none }
-    return Finish { floors: [], hints: 0 }
+  if partial.rest.is_empty() {
+    if partial.wings.any(wing => wing.is_stranded()) { return none }
+    return Completion { floors: [], hints: 0 }
   }
 
-  if known.get(stump) is some(answer) { return answer }
-  var best: Finish? = none
+  if known.get(partial) is some(answer) { return answer }
+  var best: Completion? = none
   for next, rooms in layouts {
     invariant every other, answer in known { is_nearest(layouts, other, answer) }
-    invariant if best is some(finish) { is_finish(layouts, stump, finish) }
-    invariant every other: Stack {
+    invariant if best is some(completion) { is_completion(layouts, partial, completion) }
+    invariant every other: Arrangement {
       if other.floors.size > 0 and not _rest.has(other.floors[0]) {
-        is_no_nearer(layouts, stump, other.floors, best)
+        is_no_nearer(layouts, partial, other.floors, best)
       }
     }
 
-    from = stump.rest.find_where(placed => placed.id == next.id) else continue
-    cost = if stump.rest[0] == next { 0 } else { 1 }
+    from = partial.rest.find_where(placed => placed.id == next.id) else continue
+    cost = if partial.rest[0] == next { 0 } else { 1 }
     if best is some(rival) and rival.hints <= cost { continue }
-    wings = build_on(stump.wings, rooms) else continue
-    taller = Stump { wings, rest: stump.rest[..from] + stump.rest[from + 1..] }
-    above = nearest_finish(layouts, taller, edit known) else continue
+    wings = build_on(partial.wings, rooms) else continue
+    taller = PartialTower { wings, rest: partial.rest[..from] + partial.rest[from + 1..] }
+    above = nearest_completion(layouts, taller, edit known) else continue
     if best is some(rival) and rival.hints <= cost + above.hints { continue }
-    best = Finish { floors: [next] + above.floors, hints: cost + above.hints }
+    best = Completion { floors: [next] + above.floors, hints: cost + above.hints }
   }
 
-  known[stump] = best
+  known[partial] = best
   best
 }
 
-// Unlike a list in the running program, this has no limit on its length.
-spec data Stack { floors: List<Placement> }
+// Any floors, in any order and poses. Unlike a list in the running program, this has no limit on
+// its length.
+spec data Arrangement { floors: List<Placement> }
 
-// `best` is none only if there's no way to finish.
-spec fn is_nearest(layouts: Layouts, stump: Stump, best: Finish?) -> Bool {
-  (if best is some(finish) { is_finish(layouts, stump, finish) })
-    and every other: Stack { is_no_nearer(layouts, stump, other.floors, best) }
+// `best` is none only if there's no way to complete the tower.
+spec fn is_nearest(layouts: Layouts, partial: PartialTower, best: Completion?) -> Bool {
+  (if best is some(completion) { is_completion(layouts, partial, completion) })
+    and every other: Arrangement { is_no_nearer(layouts, partial, other.floors, best) }
 }
 
-spec fn is_finish(layouts: Layouts, stump: Stump, finish: Finish) -> Bool {
-  completes(layouts, stump.wings, finish.floors)
-    and hints_between(stump.rest, finish.floors) == finish.hints
+spec fn is_completion(layouts: Layouts, partial: PartialTower, completion: Completion) -> Bool {
+  completes(layouts, partial.wings, completion.floors)
+    and hints_between(partial.rest, completion.floors) == completion.hints
 }
 
-spec fn is_no_nearer(layouts: Layouts, stump: Stump, other: [Placement], best: Finish?) -> Bool {
-  if completes(layouts, stump.wings, other) and hints_between(stump.rest, other) is some(hints) {
-    best is some(finish) and finish.hints <= hints
+spec fn is_no_nearer(
+  layouts: Layouts,
+  partial: PartialTower,
+  other: [Placement],
+  best: Completion?,
+) -> Bool {
+  if completes(layouts, partial.wings, other)
+      and hints_between(partial.rest, other) is some(hints) {
+    best is some(completion) and completion.hints <= hints
   }
 }

@@ -32,7 +32,8 @@ pub fn Tower.new(take lobby_plan: Plan) -> Tower {
 
 pub fn Tower.height(self) -> Size { @stack.size }
 
-pub fn Tower.is_movable(self, level: Int) -> Bool { 0 < level < @stack.size }
+// Whether there's a floor at this level, other than the lobby.
+pub fn Tower.is_above_lobby(self, level: Int) -> Bool { 0 < level < @stack.size }
 
 pub fn Tower.level_of(self, id: Int) -> Size? {
   claim every level, placed in @stack { (result == level) == (placed.id == id) }
@@ -75,7 +76,7 @@ pub fn Tower.add(edit self, take plan: Plan) {
 
 // Turns or mirrors one floor.
 pub fn Tower.twist(edit self, level: Int, change: Pose) {
-  require @is_movable(level)
+  require @is_above_lobby(level)
   claim @plans == old @plans
   claim every at, was in old @stack {
     @stack[at] == if at == level { Placement { ..was, pose: was.pose.then(change) } } else { was }
@@ -89,7 +90,7 @@ pub fn Tower.twist(edit self, level: Int, change: Pose) {
 
 // Takes one floor out, and slides it back in at another level.
 pub fn Tower.restack(edit self, from: Int, to: Int) {
-  require @is_movable(from) and @is_movable(to)
+  require @is_above_lobby(from) and @is_above_lobby(to)
   claim @plans == old @plans
   claim @stack[to] == old @stack[from]
   claim @stack[..to] + @stack[to + 1..] == old @stack[..from] + old @stack[from + 1..]
@@ -99,7 +100,7 @@ pub fn Tower.restack(edit self, from: Int, to: Int) {
 
 // Two floors trade levels, and each keeps its pose.
 pub fn Tower.swap(edit self, first: Int, second: Int) {
-  require @is_movable(first) and @is_movable(second)
+  require @is_above_lobby(first) and @is_above_lobby(second)
   claim @plans == old @plans
   claim @stack[first] == old @stack[second] and @stack[second] == old @stack[first]
   claim every level, was in old @stack { level == first or level == second or @stack[level] == was }

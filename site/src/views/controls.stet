@@ -31,7 +31,7 @@ pub view Lift(id: Size, level: Size) {
 }
 
 fn can_shift(level: Size, way: Way) -> Bool {
-  state.assembly.can_restack(level, state.assembly.level_beyond(level, way))
+  state.assembly.can_carry_past(level, state.assembly.level_beyond(level, way))
 }
 
 pub view Twists(id: Size, level: Size) {

@@ -25,7 +25,7 @@ pub view Stack() {
 
   fn drop(from: Size, to: Size) {
     id = @movable[from].first_where(it => it == @grabbed) else @movable[from][0]
-    if state.tower.level_of(@movable[to][0]) is some(level) { state.restack(id, level) }
+    if state.tower.level_of(@movable[to][0]) is some(level) { state.carry_past(id, level) }
   }
 
   <section
