@@ -2,7 +2,7 @@ import widgets/dialog
 import widgets/shortcuts
 import widgets/tooltips
 import ./dialogs
-import ./state
+import ./saving
 import ./viewpoint
 import ./views/blueprint { Blueprint }
 import ./views/board { Board }
@@ -16,7 +16,7 @@ import ./views/stack { Stack }
 
 // Every save of the game goes through the one function that checks whether this tab has missed
 // another's. The choice of view has a slot of its own.
-claim never uses Storage.set except [state.save, viewpoint.choose]
+claim never uses Storage.set except [saving.save, viewpoint.choose]
 
 view Page() {
   var listener = shortcuts.Listener()

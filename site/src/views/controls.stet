@@ -2,6 +2,7 @@
 import icons { Icon }
 import ../attention
 import ../names { floor_name }
+import ../play
 import ../rules/assembly { Way }
 import ../rules/grid
 import ../state
@@ -19,14 +20,14 @@ pub view Lift(id: Size, level: Size) {
     label="Move {name} up"
     icon={icons.chevron_up}
     disabled={not can_shift(level, :up)}
-    on.click={state.shift(id, :up)}
+    on.click={play.shift(id, :up)}
   />
   <h2>{name}</h2>
   <Tool
     label="Move {name} down"
     icon={icons.chevron_down}
     disabled={not can_shift(level, :down)}
-    on.click={state.shift(id, :down)}
+    on.click={play.shift(id, :down)}
   />
 }
 
@@ -42,19 +43,19 @@ pub view Twists(id: Size, level: Size) {
     label="Turn {name} counterclockwise"
     icon={icons.rotate_ccw}
     disabled={is_fixed}
-    on.click={state.twist(id, grid.counterclockwise)}
+    on.click={play.twist(id, grid.counterclockwise)}
   />
   <Tool
     label="Turn {name} clockwise"
     icon={icons.rotate_cw}
     disabled={is_fixed}
-    on.click={state.twist(id, grid.clockwise)}
+    on.click={play.twist(id, grid.clockwise)}
   />
   <Tool
     label="Mirror {name}"
     icon={icons.flip_vertical_2}
     disabled={is_fixed}
-    on.click={state.twist(id, grid.mirrored)}
+    on.click={play.twist(id, grid.mirrored)}
   />
 }
 
@@ -69,7 +70,7 @@ pub view BoltButton(id: Size, level: Size) {
     label={if is_bolted { "Unbolt {name} from {below}" } else { "Bolt {name} to {below}" }}
     icon={icons.bolt}
     on.click={
-      state.toggle_bolt(id)
+      play.toggle_bolt(id)
 
       // In the stack, the floor has joined another row, where its button is drawn anew.
       Window.focus("bolt-{id}")
@@ -86,7 +87,7 @@ pub view SwapButton(id: Size, level: Size) {
     label={if has_partner { "Swap {name} with {chosen}" } else { "Swap {name}" }}
     icon={icons.arrow_left_right}
     disabled={not state.can_move or not state.assembly.can_swap(level, attention.level)}
-    on.click={state.swap(id, attention.level)}
+    on.click={play.swap(id, attention.level)}
   />
 }
 

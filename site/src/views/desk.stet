@@ -1,8 +1,10 @@
 // The panel that names the tower, and has the buttons that aren't any one floor's.
 import icons { Icon }
+import ../advice
 import ../dialogs
 import ../focus
 import ../inspection
+import ../play
 import ../state
 import ../viewpoint { Viewpoint }
 import ./picker
@@ -59,16 +61,16 @@ view Viewpoints() {
 
 view Tools() {
   <div class="tools">
-    <button disabled={not state.can_undo} on.click={state.undo_move()}>
+    <button disabled={not play.can_undo} on.click={play.undo_move()}>
       <Icon name={icons.undo_2}/>"Undo"
     </button>
-    <button disabled={not state.can_redo} on.click={state.redo_move()}>
+    <button disabled={not play.can_redo} on.click={play.redo_move()}>
       <Icon name={icons.redo_2}/>"Redo"
     </button>
     <button
       disabled={not state.can_move}
       data-tip="Puts one floor right"
-      on.click={state.take_hint()}
+      on.click={play.take_hint()}
     >
       <Icon name={icons.lightbulb}/>"Hint"
     </button>
@@ -95,7 +97,7 @@ view MainButton() {
     // The second half of a double click was meant for the step before.
     if event.click_count > 1 { return }
     match @step {
-      :call => state.call_inspector()
+      :call => play.call_inspector()
       :skip => inspection.skip()
       :go_on => picker.go_on()
     }
@@ -112,8 +114,8 @@ view MainButton() {
       <Icon name={icon_for(@step)}/>
       {@step.label}
     </button>
-    <small role="status" class.advice={state.advice is not none}>
-      {state.advice else @step.note}
+    <small role="status" class.advice={advice.text is not none}>
+      {advice.text else @step.note}
     </small>
   </div>
 }

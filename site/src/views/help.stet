@@ -3,6 +3,7 @@ import widgets/dialog
 import widgets/shortcuts { Command }
 import ../attention
 import ../dialogs
+import ../play
 import ../rules/grid
 import ../state
 
@@ -37,14 +38,14 @@ pub fn run(action: Action) {
   match action {
     :above => choose_level(attention.level + 1)
     :below => choose_level(attention.level - 1)
-    :raise => state.shift(attention.floor_id, :up)
-    :lower => state.shift(attention.floor_id, :down)
-    :turn_left => state.twist(attention.floor_id, grid.counterclockwise)
-    :turn_right => state.twist(attention.floor_id, grid.clockwise)
-    :mirror => state.twist(attention.floor_id, grid.mirrored)
-    :bolt => state.toggle_bolt(attention.floor_id)
-    :undo => state.undo_move()
-    :redo => state.redo_move()
+    :raise => play.shift(attention.floor_id, :up)
+    :lower => play.shift(attention.floor_id, :down)
+    :turn_left => play.twist(attention.floor_id, grid.counterclockwise)
+    :turn_right => play.twist(attention.floor_id, grid.clockwise)
+    :mirror => play.twist(attention.floor_id, grid.mirrored)
+    :bolt => play.toggle_bolt(attention.floor_id)
+    :undo => play.undo_move()
+    :redo => play.redo_move()
     :help => dialogs.open_help()
   }
 

@@ -5,6 +5,8 @@ import ../design/commissions { Number, commissions }
 import ../dialogs
 import ../game { Game }
 import ../inspection
+import ../play
+import ../saving
 import ../state
 import ./elevation { Elevation }
 import ./stars { Stars }
@@ -18,7 +20,7 @@ pub fn go_on() {
     return
   }
 
-  _ = state.start(Game(number), in_place_of: passed)
+  _ = play.start(Game(number), in_place_of: passed)
 }
 
 // Asks first, if that would throw away work, and again if another tab has changed that work.
@@ -26,7 +28,7 @@ fn start(game: Game) {
   loop {
     leaving = copy state.game
     if leaving.is_under_way() and not await agrees_to_give_up(leaving) { return }
-    if state.start(game, in_place_of: leaving) { break }
+    if play.start(game, in_place_of: leaving) { break }
   }
 
   dialogs.close()
@@ -66,7 +68,7 @@ pub view Picker() {
 
 view Lot(number: Number) {
   commission = commissions[number]
-  best = state.progress.best_stars(number)
+  best = saving.progress.best_stars(number)
   score = if best is some(stars) { ", {stars.with_noun("star", "stars")}" } else { "" }
 
   <button

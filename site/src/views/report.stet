@@ -2,12 +2,13 @@
 import widgets/dialog
 import ../game { Merit }
 import ../names { floor_name, tenant_name }
+import ../play
 import ../state
 import ./picker
 import ./stars { Star }
 
 pub view Report() {
-  <dialog.Dialog class="report" aria-label="The inspector's report" on.close={state.close_report()}>
+  <dialog.Dialog class="report" aria-label="The inspector's report" on.close={play.close_report()}>
     <p class="letterhead">"Office of the Inspector of Stairs"</p>
     if state.game.is_passed { <Certificate/> } else { <Notice/> }
   </dialog.Dialog>
@@ -32,7 +33,7 @@ view Certificate() {
     }
   </ul>
   <footer>
-    <button on.click={state.close_report()}>"Admire it"</button>
+    <button on.click={play.close_report()}>"Admire it"</button>
     <button class="primary" autofocus on.click={picker.go_on()}>"Next tower"</button>
   </footer>
 }
@@ -49,6 +50,6 @@ view Notice() {
     </p>
   }
   <footer>
-    <button class="primary" autofocus on.click={state.close_report()}>"Back to work"</button>
+    <button class="primary" autofocus on.click={play.close_report()}>"Back to work"</button>
   </footer>
 }

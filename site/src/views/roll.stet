@@ -1,7 +1,9 @@
 // The lists of who is stranded, and who can get out.
 import ../attention
 import ../names { floor_name, floor_paint, tenant_name }
+import ../play
 import ../rules/residents { Resident }
+import ../saving
 import ../state
 import ./trace { TracedSentence }
 
@@ -19,8 +21,8 @@ pub view Roll() {
       <input
         type="checkbox"
         role="switch"
-        checked={not state.progress.shows_stranded}
-        on.change={state.show_stranded(not checked)}
+        checked={not saving.progress.shows_stranded}
+        on.change={play.show_stranded(not checked)}
       />
       "Solve by eye"
     </label>

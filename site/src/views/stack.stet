@@ -4,6 +4,7 @@ import ../attention
 import ../inspection
 import ../names { floor_name, floor_paint }
 import ../picture/camera { storey }
+import ../play
 import ../state
 import ./controls { BoltButton, Lift, Twists }
 import ./crowd { Crowd }
@@ -25,7 +26,7 @@ pub view Stack() {
 
   fn drop(from: Size, to: Size) {
     id = @movable[from].first_where(it => it == @grabbed) else @movable[from][0]
-    if state.tower.level_of(@movable[to][0]) is some(level) { state.carry_past(id, level) }
+    if state.tower.level_of(@movable[to][0]) is some(level) { play.carry_past(id, level) }
   }
 
   <section
