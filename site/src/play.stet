@@ -51,54 +51,41 @@ pub fn start(new_game: Game, in_place_of: Game) -> Bool {
   true
 }
 
-pub fn twist(id: Size, change: Pose) {
-  level = movable_level(id) else return
-  var next = copy state.assembly
-  next.twist(level, change)
-  record_move(next, id)
-}
+// What can be done with one floor. The first three take the rest of its block along.
+pub type Move =
+  | twist(Pose)
+  | shift(Way)
+  | carry_past(level: Int)
+  | swap_with(level: Int)
+  | toggle_bolt
 
-// Carries a floor's block past the block at this level.
-pub fn carry_past(id: Size, past: Int) {
-  level = movable_level(id) else return
-  if not state.assembly.can_carry_past(level, past) { return }
-  var next = copy state.assembly
-  next.carry_past(level, past)
-  record_move(next, id)
-}
-
-// Carries a floor's block past the next one.
-pub fn shift(id: Size, way: Way) {
-  if movable_level(id) is some(level) { carry_past(id, state.assembly.level_beyond(level, way)) }
-}
-
-// A floor trades levels with the one at this level.
-pub fn swap(id: Size, other: Int) {
-  level = movable_level(id) else return
-  if not state.assembly.can_swap(level, other) { return }
-  var next = copy state.assembly
-  next.swap(level, other)
-  record_move(next, id)
-}
-
-// Bolts a floor to the one below, or unbolts it.
-pub fn toggle_bolt(id: Size) {
+// A move that isn't allowed changes nothing, and isn't counted.
+pub fn move_floor(id: Size, move: Move) {
   level = state.tower.level_of(id) else return
-  if not catch_up_to_move() or not state.tower.is_above_lobby(level) { return }
-  var next = copy state.assembly
-  next.toggle_bolt(level)
-  record_move(next, id)
-}
-
-fn movable_level(id: Size) -> Size? {
-  level = try state.tower.level_of(id)
-  if catch_up_to_move() and state.assembly.is_movable(level) { level } else { none }
-}
-
-fn record_move(next: Assembly, moved_id: Size) {
-  attention.choose(moved_id)
+  if not catch_up_to_move() { return }
+  next = after_move(state.assembly, level, move) else return
+  attention.choose(id)
   @history.record(state.assembly)
   change_game((edit it) => it.rearrange(next))
+}
+
+// Returns none if the floor at this level can't make that move.
+fn after_move(take assembly: Assembly, level: Size, move: Move) -> Assembly? {
+  match move {
+    :twist(change) if assembly.is_movable(level) => assembly.twist(level, change)
+    :shift(way) => {
+      past = assembly.level_beyond(level, way)
+      return after_move(assembly, level, :carry_past(past))
+    }
+    :carry_past(past) if assembly.can_carry_past(level, past) => assembly.carry_past(level, past)
+    :swap_with(other) if assembly.can_swap(level, other) => assembly.swap(level, other)
+
+    // A floor that's bolted to the lobby isn't movable, but its bolt has to be able to come out.
+    :toggle_bolt if assembly.tower.is_above_lobby(level) => assembly.toggle_bolt(level)
+    else => return none
+  }
+
+  assembly
 }
 
 pub fn undo_move() {

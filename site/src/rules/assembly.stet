@@ -44,7 +44,6 @@ pub fn Assembly.is_bolted(self, level: Int) -> Bool {
   0 < level < @tower.height() and @bolts.has(bolt_under(@tower, level))
 }
 
-// This goes for a floor that's fixed too, or the lobby's block could never be taken apart.
 pub fn Assembly.toggle_bolt(edit self, level: Int) {
   require @tower.is_above_lobby(level)
   claim @tower == old @tower

@@ -20,14 +20,14 @@ pub view Lift(id: Size, level: Size) {
     label="Move {name} up"
     icon={icons.chevron_up}
     disabled={not can_shift(level, :up)}
-    on.click={play.shift(id, :up)}
+    on.click={play.move_floor(id, :shift(:up))}
   />
   <h2>{name}</h2>
   <Tool
     label="Move {name} down"
     icon={icons.chevron_down}
     disabled={not can_shift(level, :down)}
-    on.click={play.shift(id, :down)}
+    on.click={play.move_floor(id, :shift(:down))}
   />
 }
 
@@ -43,19 +43,19 @@ pub view Twists(id: Size, level: Size) {
     label="Turn {name} counterclockwise"
     icon={icons.rotate_ccw}
     disabled={is_fixed}
-    on.click={play.twist(id, grid.counterclockwise)}
+    on.click={play.move_floor(id, :twist(grid.counterclockwise))}
   />
   <Tool
     label="Turn {name} clockwise"
     icon={icons.rotate_cw}
     disabled={is_fixed}
-    on.click={play.twist(id, grid.clockwise)}
+    on.click={play.move_floor(id, :twist(grid.clockwise))}
   />
   <Tool
     label="Mirror {name}"
     icon={icons.flip_vertical_2}
     disabled={is_fixed}
-    on.click={play.twist(id, grid.mirrored)}
+    on.click={play.move_floor(id, :twist(grid.mirrored))}
   />
 }
 
@@ -70,7 +70,7 @@ pub view BoltButton(id: Size, level: Size) {
     label={if is_bolted { "Unbolt {name} from {below}" } else { "Bolt {name} to {below}" }}
     icon={icons.bolt}
     on.click={
-      play.toggle_bolt(id)
+      play.move_floor(id, :toggle_bolt)
 
       // In the stack, the floor has joined another row, where its button is drawn anew.
       Window.focus("bolt-{id}")
@@ -87,7 +87,7 @@ pub view SwapButton(id: Size, level: Size) {
     label={if has_partner { "Swap {name} with {chosen}" } else { "Swap {name}" }}
     icon={icons.arrow_left_right}
     disabled={not state.can_move or not state.assembly.can_swap(level, attention.level)}
-    on.click={play.swap(id, attention.level)}
+    on.click={play.move_floor(id, :swap_with(attention.level))}
   />
 }
 

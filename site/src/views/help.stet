@@ -38,12 +38,12 @@ pub fn run(action: Action) {
   match action {
     :above => choose_level(attention.level + 1)
     :below => choose_level(attention.level - 1)
-    :raise => play.shift(attention.floor_id, :up)
-    :lower => play.shift(attention.floor_id, :down)
-    :turn_left => play.twist(attention.floor_id, grid.counterclockwise)
-    :turn_right => play.twist(attention.floor_id, grid.clockwise)
-    :mirror => play.twist(attention.floor_id, grid.mirrored)
-    :bolt => play.toggle_bolt(attention.floor_id)
+    :raise => play.move_floor(attention.floor_id, :shift(:up))
+    :lower => play.move_floor(attention.floor_id, :shift(:down))
+    :turn_left => play.move_floor(attention.floor_id, :twist(grid.counterclockwise))
+    :turn_right => play.move_floor(attention.floor_id, :twist(grid.clockwise))
+    :mirror => play.move_floor(attention.floor_id, :twist(grid.mirrored))
+    :bolt => play.move_floor(attention.floor_id, :toggle_bolt)
     :undo => play.undo_move()
     :redo => play.redo_move()
     :help => dialogs.open_help()

@@ -26,7 +26,9 @@ pub view Stack() {
 
   fn drop(from: Size, to: Size) {
     id = @movable[from].first_where(it => it == @grabbed) else @movable[from][0]
-    if state.tower.level_of(@movable[to][0]) is some(level) { play.carry_past(id, level) }
+    if state.tower.level_of(@movable[to][0]) is some(level) {
+      play.move_floor(id, :carry_past(level))
+    }
   }
 
   <section
