@@ -2,12 +2,13 @@ import widgets/dialog
 import widgets/shortcuts
 import widgets/tooltips
 import ./dialogs
+import ./keys
 import ./saving
 import ./viewpoint
 import ./views/blueprint { Blueprint }
 import ./views/board { Board }
 import ./views/desk { Desk }
-import ./views/help
+import ./views/help { Help }
 import ./views/picker { Picker }
 import ./views/report { Report }
 import ./views/roll { Roll }
@@ -23,7 +24,7 @@ view Page() {
 
   <main
     class="game dark"
-    on.keydown={if @listener.press(event, help.commands) is some(action) { help.run(action) }}
+    on.keydown={if @listener.press(event, keys.commands) is some(action) { keys.run(action) }}
   >
     <Skyline/>
     <div class="left"><Desk/></div>
@@ -36,7 +37,7 @@ view Page() {
     <div class="right"><Roll/><Blueprint/></div>
     if dialogs.showing == :report { <Report/> }
     if dialogs.showing == :all_towers { <Picker/> }
-    if dialogs.showing == :help { <help.Help/> }
+    if dialogs.showing == :help { <Help/> }
     <dialog.ConfirmDialog/>
     <tooltips.Tooltips/>
   </main>
