@@ -1,8 +1,5 @@
 // These damage a save, as a person or another version might.
-import json
 import test_tabs { BrowserTab, css, open_tab, role }
-import ./game { Game }
-import ./progress { Progress }
 import ./rules/grid
 import ./player {
   edit_save, figures, free_names, inspect, open_save, saved_text, solve_gatehouse, solved, stars_of,
