@@ -43,6 +43,13 @@ pub fn project(ground: Ground, height: F64 = 0.0) -> Point {
   Point { x: seen.x * cell_width, y: seen.y * cell_width * tilt - height }
 }
 
+const plan_cell_width = 40.0
+
+// Where a place is on a plan, which is seen from straight above.
+pub fn flat(ground: Ground) -> Point {
+  Point { x: ground.x * plan_cell_width, y: ground.y * plan_cell_width }
+}
+
 pub fn Point.text(self) -> Text { "{@x.to_fixed(1)} {@y.to_fixed(1)}" }
 
 // These two give the data of an SVG path.

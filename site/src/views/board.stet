@@ -2,8 +2,8 @@
 import ../attention
 import ../names { floor_name, floor_paint }
 import ../state
-import ./blueprint { FloorPlan }
 import ./controls { BoltButton, Lift, SwapButton, Twists }
+import ./floor_plan { FloorPlan }
 import ./trace { TracedLegs }
 
 pub view Board() {

@@ -2,13 +2,12 @@
 // sentence.
 import ../attention
 import ../names { tenant_name }
-import ../picture/camera { Point, line, middle_of }
+import ../picture/camera { Point, flat, line, middle_of }
 import ../picture/legs { legs_of }
 import ../picture/trail { point_of }
 import ../rules/residents { flights_in }
 import ../rules/routes { Spot, door }
 import ../state
-import ./blueprint { flat }
 
 pub view TracedLine() {
   route = attention.traced_route else return
