@@ -9,7 +9,7 @@ with test_tabs
 
 // The floors whose swap buttons can be pressed.
 fn swappable(tab: BrowserTab) -> List<Text> {
-  tab.texts(css(".sheet:has([aria-label^='Swap']:enabled) h2"))
+  tab.texts(css(".floor-card:has([aria-label^='Swap']:enabled) h2"))
 }
 
 test "each floor in turn is swapped in at one level, and the order is saved" {

@@ -3,8 +3,8 @@ import ../rules/plan { Plan }
 import ../rules/residents { Resident, residents, walk }
 import ../rules/routes { Spot, door, has_route }
 import ./camera { Ground, Point, half_side, middle_of, project, storey }
+import ./pavement { on_pavement }
 import ./trail { Trail }
-import ./walls { slab_depth }
 
 // In a tall tower, everyone hurries so as to be done in this time.
 const longest_seconds = 11.0
@@ -30,8 +30,8 @@ pub fn Procession.new(floors: [Plan]) -> Procession {
     // People set off at different times, so that they don't walk inside each other.
     var trail = Trail(route, delay: 0.17 * F64(walkers.size))
     if end == door {
-      trail.go_to(on_pavement(Ground { x: 0.0, y: half_side + 0.4 }), seconds: 0.3)
-      trail.go_to(on_pavement(place_outside(turn)), seconds: 0.6)
+      trail.go_to(on_pavement(0.0, half_side + 0.4), seconds: 0.3)
+      trail.go_to(place_outside(turn), seconds: 0.6)
     } else {
       trail.go_to(place_in_huddle(end, turn))
     }
@@ -51,13 +51,11 @@ fn slowest(walkers: [Walker]) -> F64 {
 
 pub fn Procession.seconds(self) -> F64 { slowest(@walkers) / @pace }
 
-pub fn on_pavement(ground: Ground) -> Point { project(ground, height: -slab_depth) }
-
 // People line up on both sides of the door, in three rows.
-fn place_outside(turn: Int) -> Ground {
+fn place_outside(turn: Int) -> Point {
   row = turn / 8 % 3
   along = 0.85 + 0.55 * F64(turn / 2 % 4) + 0.15 * F64(row)
-  Ground { x: if turn % 2 == 0 { -along } else { along }, y: half_side + 0.5 + 0.4 * F64(row) }
+  on_pavement(if turn % 2 == 0 { -along } else { along }, half_side + 0.5 + 0.4 * F64(row))
 }
 
 // Those who are stuck in the same cell stand round its middle.

@@ -8,15 +8,15 @@ import ./trace { TracedLegs }
 
 pub view Board() {
   <section class="board" aria-label="The tower" class.locked={not state.can_move}>
-    for placed in state.tower.stack key placed.id { <Sheet id={placed.id}/> }
+    for placed in state.tower.stack key placed.id { <FloorCard id={placed.id}/> }
   </section>
 }
 
-view Sheet(id: Size) {
+view FloorCard(id: Size) {
   level = state.tower.level_of(id) else return
 
   <div
-    class="sheet paint-{floor_paint(id)}"
+    class="floor-card paint-{floor_paint(id)}"
     id="floor-{id}"
     role="presentation"
     class.chosen={id == attention.floor_id}

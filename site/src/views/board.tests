@@ -8,9 +8,9 @@ with test_tabs
 
 fn pressed(tab: BrowserTab) -> List<Text> { tab.texts(css(".viewpoints [aria-pressed='true']")) }
 
-// Expects the sheets to be in reading order, with this many to a row, and no wider than the window.
+// Expects the cards to be in reading order, with this many to a row, and no wider than the window.
 fn expect_rows_of(tab: BrowserTab, columns: Int) {
-  boxes = tab.bounding_boxes(css(".sheet"))
+  boxes = tab.bounding_boxes(css(".floor-card"))
   for i in 1..boxes.size {
     (last, box) = (boxes[i - 1], boxes[i])
     if i % columns == 0 {
@@ -26,12 +26,12 @@ fn expect_rows_of(tab: BrowserTab, columns: Int) {
 fn expect_all_in_view(tab: BrowserTab, floors: Int) {
   wait(500ms)
   expect_rows_of(tab, 3)
-  boxes = tab.bounding_boxes(css(".sheet :is(.plan, h2, button)"))
+  boxes = tab.bounding_boxes(css(".floor-card :is(.plan, h2, button)"))
   expect boxes.size == 2 * floors + 7 * (floors - 1)
   expect boxes.all(box => box.y >= 0.0 and box.y + box.height <= 800.0)
   expect tab.bounding_box(css("html")).height <= 800.0
-  expect tab.bounding_boxes(css(".sheet .plan")).all(box => box.width >= 175.0)
-  expect tab.bounding_boxes(css(".sheet text")).all(box => box.height >= 12.0)
+  expect tab.bounding_boxes(css(".floor-card .plan")).all(box => box.width >= 175.0)
+  expect tab.bounding_boxes(css(".floor-card text")).all(box => box.height >= 12.0)
 }
 
 test "a laptop has every plan in view, and the choice outlasts a reload and a change of tower" {
@@ -66,7 +66,7 @@ test "a phone has two plans to a row, and a block doesn't widen either view" {
     tab.click("Plans")
     wait(1s)
     expect_rows_of(tab, 2)
-    buttons = tab.bounding_boxes(css(".sheet button"))
+    buttons = tab.bounding_boxes(css(".floor-card button"))
     expect buttons.size == 7 * 7 and buttons.all(box => box.width >= 24.0 and box.height >= 24.0)
     expect buttons.all(box => box.x >= 0.0 and box.x + box.width <= F64(width))
     expect buttons.all(box => buttons.count(other => other.overlaps(box)) == 1)

@@ -1,7 +1,8 @@
 // The tenants on the move, and the inspector who waits for them.
 import ../inspection
-import ../picture/camera { Ground, half_side }
-import ../picture/procession { Procession, on_pavement }
+import ../picture/camera { half_side }
+import ../picture/pavement { on_pavement }
+import ../picture/procession { Procession }
 import ../state
 import ./figure { Figure }
 
@@ -26,10 +27,7 @@ pub view Crowd(procession: Procession) {
 }
 
 view Inspector() {
-  <g
-    class="inspector"
-    transform="translate({on_pavement(Ground { x: 0.1, y: half_side + 1.3 }).text()})"
-  >
+  <g class="inspector" transform="translate({on_pavement(0.1, half_side + 1.3).text()})">
     <ellipse rx="10" ry="4.5" fill="#0b0c1e55" stroke="none"/>
     <path d="M-8 0C-8-13-6-20 0-20S8-13 8 0Q0 3-8 0Z" fill="#2c3e8f"/>
     <circle cy="-25" r="6" fill="#e9b98f"/>

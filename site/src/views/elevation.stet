@@ -18,14 +18,14 @@ pub view Elevation(floors: Int, variety: Int, is_lit: Bool) {
         class="paint-{floor_paint(if level == 0 { 0 } else { level + variety })}"
         transform="translate(0 {-floor_height * F64(level + 1)})"
       >
-        <Block angle={0.2 + (F64(level) * 0.37 + F64(variety) * 0.21) % 1.17}/>
+        <TwistedFloor angle={0.2 + (F64(level) * 0.37 + F64(variety) * 0.21) % 1.17}/>
       </g>
     }
   </svg>
 }
 
 // A square floor that's turned by less than a quarter shows two of its sides.
-view Block(angle: F64) {
+view TwistedFloor(angle: F64) {
   corners = [2.5, 1.5, 0.5].map(quarters => radius * (quarters * tau / 4.0 - angle).cos())
 
   for side in 0..2 {

@@ -14,10 +14,10 @@ fn stars(count: Int, seed: Int) -> Text {
   path
 }
 
-data Blocks { outline: Text = "", windows: Text = "" }
+data City { outline: Text = "", windows: Text = "" }
 
-fn blocks(tallest: Int, seed: Int) -> Blocks {
-  var rng = random.new(seed), city = Blocks {}, left = 0
+fn city_of(tallest: Int, seed: Int) -> City {
+  var rng = random.new(seed), city = City {}, left = 0
   while left < width {
     (wide, tall) = (rng.between(44, 90), rng.between(tallest / 3, tallest))
     city.outline.add("M{left} {height}v-{tall}h{wide}v{tall}Z")
@@ -35,8 +35,8 @@ fn blocks(tallest: Int, seed: Int) -> Blocks {
 
 const faint_stars = stars(130, 1)
 const bright_stars = stars(24, 2)
-const far_city = blocks(250, 3)
-const near_city = blocks(130, 4)
+const far_city = city_of(250, 3)
+const near_city = city_of(130, 4)
 
 pub view Skyline() {
   <svg viewBox="0 0 {width} {height}" preserveAspectRatio="xMidYMax slice" aria-hidden="true">

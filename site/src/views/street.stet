@@ -1,17 +1,13 @@
 // The pavement that the lobby stands on, and its door.
-import ../picture/camera { Ground, half_side, line, middle_of, polygon, project }
-import ../picture/walls { slab_depth }
+import ../picture/camera { half_side, line, middle_of, polygon }
+import ../picture/pavement { on_pavement }
 import ../rules/routes { door }
 
 const curb = half_side + 1.5
 const edge = half_side + 0.35
 const doorstep = middle_of(door.cell).plus(0.0, 0.5)
 
-fn on_pavement(x: F64, y: F64, height: F64 = 0.0) -> camera.Point {
-  project(Ground { x, y }, height: height - slab_depth)
-}
-
-fn pavement(height: F64) -> Text {
+fn outline(height: F64) -> Text {
   corners = [(-edge, -edge), (edge, -edge), (edge, curb), (-edge, curb)]
   polygon(corners.map(((x, y)) => on_pavement(x, y, height: height)))
 }
@@ -19,8 +15,8 @@ fn pavement(height: F64) -> Text {
 pub view Pavement() {
   x = doorstep.x
 
-  <path class="curb" d={pavement(-6.0)}/>
-  <path class="pavement" d={pavement(0.0)}/>
+  <path class="curb" d={outline(-6.0)}/>
+  <path class="pavement" d={outline(0.0)}/>
   for joint in -2..=2 {
     <path
       class="joint"
