@@ -359,5 +359,6 @@ test "working by eye gives nothing away on any floor" {
   tab.click("Solve by eye")
   expect giveaways.all(kind => tab.count(css(kind)) == 0)
   tab.click("Plans")
-  expect giveaways.all(kind => tab.count(css(kind)) == 0) and tab.count(css(".floor-card")) == height
+  expect giveaways.all(kind => tab.count(css(kind)) == 0)
+    and tab.count(css(".floor-card")) == height
 }

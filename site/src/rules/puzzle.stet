@@ -60,7 +60,8 @@ pub fn Puzzle.grow(edit self, taller: Tower) -> Bool {
   true
 }
 
-// A taller tower has too many arrangements to search within a second.
+// A taller tower has too many arrangements to search within a second. The claims below write out
+// the 8 that README.md promises, on purpose, so that a slip in this number fails their proofs.
 const tallest_searched = 8
 
 // The solution that hints lead to from where the floors now lie.

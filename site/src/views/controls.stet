@@ -91,7 +91,8 @@ pub view SwapButton(id: Size, level: Size) {
   />
 }
 
-// The stack would take a press that slips for the start of a drag, so it's never told of one.
+// The stack would take a press that slips for the start of a drag, so the pointerdown stops here.
+// That's why `Storey`, in stack.stet, also listens for mousedown.
 view Tool(label: Str, icon: icons.Drawing, ...button) {
   <button
     class="icon ghost tool"

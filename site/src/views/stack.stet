@@ -11,7 +11,8 @@ import ./crowd { Crowd }
 import ./floor { Floor }
 import ./trace { TracedLine }
 
-// The floor that the pointer last went down on, which may be anywhere in its block.
+// The floor that the pointer last went down on, or on one of its buttons. Sortable only says which
+// block was moved, and this says which of that block's floors is then the chosen one.
 var grabbed: Size? = none
 
 pub view Stack() {
@@ -68,7 +69,9 @@ view Storey(id: Size) {
     class.chosen={id == attention.floor_id}
     on.click={attention.choose(id)}
     on.pointerdown={@grabbed = id}
-    // A press on a button only gets here as this.
+    // `Tool`, in controls.stet, stops the pointerdown on a button so that it can't start a drag.
+    // The mousedown still arrives. That alone wouldn't do, since a finger that drags never sends
+    // one.
     on.mousedown={@grabbed = id}
   >
     <div class="tag"><Lift id={id} level={level}/></div>
