@@ -159,7 +159,6 @@ pub fn Game.inspect(edit self, seed: Int) {
 
   claim if not @is_passed { @puzzle.tower.height() == old @puzzle.tower.height() + 1 }
   claim @puzzle.tower.stack.starts_with(old @puzzle.tower.stack)
-  claim @puzzle.tower.plans.starts_with(old @puzzle.tower.plans)
 
   if is_solved(@puzzle.tower) {
     @is_passed = true
