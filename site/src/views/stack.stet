@@ -11,8 +11,8 @@ import ./crowd { Crowd }
 import ./floor { Floor }
 import ./trace { TracedLine }
 
-// The floor that the pointer last went down on, or on one of its buttons. Sortable only says which
-// block was moved, and this says which of that block's floors is then the chosen one.
+// The floor that was last pressed, even on one of its buttons. Sortable only says which block was
+// moved, and this says which of that block's floors is then the chosen one.
 var grabbed: Size? = none
 
 pub view Stack() {
@@ -70,8 +70,7 @@ view Storey(id: Size) {
     on.click={attention.choose(id)}
     on.pointerdown={@grabbed = id}
     // `Tool`, in controls.stet, stops the pointerdown on a button so that it can't start a drag.
-    // The mousedown still arrives. That alone wouldn't do, since a finger that drags never sends
-    // one.
+    // The mousedown still arrives. It wouldn't do alone, since a dragging finger never sends one.
     on.mousedown={@grabbed = id}
   >
     <div class="tag"><Lift id={id} level={level}/></div>
