@@ -1,6 +1,20 @@
 import test_tabs { css, open_tab, role, wait }
+import ./player { ground_up, merits, tower_name }
 
 with test_tabs
+
+test "the Gatehouse passes as README.md shows" {
+  set_time_limit(120s)
+  tab = open_tab("/")
+  tab.set_frame_rate(4)
+  expect tower_name(tab) == "The Gatehouse" and ground_up(tab) == "Lobby Coral Teal"
+  expect tab.texts(css(".tally")) == ["1 of 5 can reach the street"]
+  for step in ["Move Teal down", "Mirror Coral", "Turn Coral counterclockwise"] { tab.click(step) }
+  expect tab.texts(css(".tally")) == ["5 of 5 can reach the street"]
+  tab.click("Call the inspector")
+  wait(1m)
+  expect tab.is_visible("Passed") and merits(tab) == ["Passed at the first call", "Took no hints"]
+}
 
 test "the page fits a phone, a tablet and a laptop, with the main button in view" {
   tab = open_tab("/")
